@@ -4,9 +4,14 @@
 
 pub type Number = Decimal(6)
 
+pub const max_ct: Number = 1_000_000_000_000
+
+pub type Flow = Number where 0 <= it <= 1_000_000_000  // m³/h
+pub type Level = Number where 0 <= it <= 1000          // m above the basin's floor
+pub type Residual = Number where 0 <= it <= 100        // mg/L
 pub type Temperature = Number where -100 <= it <= 100  // °C
 pub type Ph = Number where 0 <= it <= 14
-pub type Ct = Number where it >= 0  // residual times contact time, in mg·min/L
+pub type Ct = Number where 0 <= it <= max_ct    // residual times contact time, in mg·min/L
 pub type Credit = Number where 0 <= it <= 1000  // logs of inactivation
 
 // Writes a number without its trailing zeros.

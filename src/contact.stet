@@ -1,0 +1,65 @@
+// Works out contact time and CT from a basin's dimensions. Whatever is rounded is rounded down.
+import ./quantities { Ct, Flow, Level, Number, Residual, max_ct }
+
+pub type Length = Number where 0 < it <= 1000  // m
+pub type BafflingFactor = Number where 0 < it <= 1
+pub type Area = Number where 0 <= it <= 1_000_000  // m²
+
+// A basin with vertical walls.
+pub data Tank { floor_area: Area, depth: Length, baffling_factor: BafflingFactor }
+
+const million = 1_000_000            // the units in a Number of 1
+const pi_billionths = 3_141_592_653  // rounded down
+
+pub fn rectangle_area(length: Length, width: Length) -> Area {
+  claim result.units * million <= length.units * width.units < (result.units + 1) * million
+
+  Number.units(length.units * width.units / million)
+}
+
+pub fn circle_area(diameter: Length) -> Area {
+  square = i128(diameter.units) * diameter.units
+  Number.units(Int(square * pi_billionths / (4 * million * 1_000_000_000)))
+}
+
+// Whether `ct` is at most residual × volume ÷ flow × factor, with the flow per minute. It's
+// multiplied out, so nothing is rounded.
+pub spec fn Tank.achieves(self, ct: Ct, level: Level, flow: Flow, residual: Residual) -> Bool {
+  volume = @floor_area.units * level.units
+  ct.units * flow.units * million * million <= residual.units * volume * 60 * @baffling_factor.units
+}
+
+// A trickle's CT stops at `max_ct`, which no table entry can be above.
+pub fn Tank.ct(self, level: Level, flow: Flow, residual: Residual) -> Ct {
+  proved require flow > 0
+
+  // The result reaches just the table entries that the exact CT does.
+  claim every needed: Ct {
+    (needed <= result) == @achieves(needed, level, flow, residual)
+  }
+
+  volume = i128(@floor_area.units) * level.units
+  exposure = volume * residual.units * 60 * @baffling_factor.units
+  Number.units(Int(min(exposure / (i128(flow.units) * million * million), i128(max_ct.units))))
+}
+
+pub fn Tank.contact_minutes(self, level: Level, flow: Flow) -> Number {
+  proved require flow > 0
+
+  @ct(level, flow, residual: 1)
+}
+
+// More water rushing through, less held back or weaker disinfectant never raises the CT.
+pub proof fn worse_water_never_raises_ct(
+  tank: Tank,
+  level: Level,
+  flow: Flow,
+  residual: Residual,
+  lower_level: Level,
+  higher_flow: Flow,
+  lower_residual: Residual,
+) {
+  require lower_level <= level, 0 < flow <= higher_flow, lower_residual <= residual
+
+  claim tank.ct(lower_level, higher_flow, lower_residual) <= tank.ct(level, flow, residual)
+}
