@@ -14,6 +14,27 @@ pub type Ph = Number where 0 <= it <= 14
 pub type Ct = Number where 0 <= it <= max_ct    // residual times contact time, in mg·min/L
 pub type Credit = Number where 0 <= it <= 1000  // logs of inactivation
 
+// What a basin's sensors measure.
+pub table Quantity | label: Str {
+  flow             | "flow"
+  level            | "level"
+  temperature      | "temperature"
+  ph               | "pH"
+  residual         | "residual"
+}
+
+pub data PerQuantity<T> { flow: T, level: T, temperature: T, ph: T, residual: T }
+
+pub fn PerQuantity.get(self, quantity: Quantity) -> read T {
+  match quantity {
+    :flow => @flow
+    :level => @level
+    :temperature => @temperature
+    :ph => @ph
+    :residual => @residual
+  }
+}
+
 // Writes a number without its trailing zeros.
 pub fn plain(number: Number) -> Text { number.text().without_trailing_zeros() }
 

@@ -11,6 +11,10 @@ pub type Fault =
 
 pub type Status = good(Number) | bad(Fault)
 
+pub fn Status.fault(self) -> Fault? {
+  if self is :bad(fault) { fault } else { none }
+}
+
 pub data Reading { at: Moment, status: Status }
 
 pub type Series { pub readonly readings: List<Reading>, pub readonly stale_after: Duration }

@@ -1,0 +1,95 @@
+// What one basin earns at one moment.
+import ./contact { Tank }
+import ./credit_table { CreditTable }
+import ./quantities { Credit, Ct, Flow, Level, Number, PerQuantity, Quantity, Residual }
+import ./series { Fault, Series, Status }
+
+// Basins can share a sensor, such as the plant's flow meter.
+pub data Basin { name: Text, tank: Tank, sensors: PerQuantity<Frozen<Series>> }
+
+// Why a basin can't earn anything.
+pub type Cause = sensors(PerQuantity<Fault?>) | no_flow | overfull | outside_table
+
+pub type Outcome = rated(ct: Ct, credit: Credit) | gap(Cause)
+
+pub fn Outcome.credit(self) -> Credit {
+  match self {
+    :rated(_, credit) => credit
+    :gap(_) => 0
+  }
+}
+
+pub fn Basin.statuses(self, now: Moment) -> PerQuantity<Status> {
+  PerQuantity {
+    flow: @sensors.flow.status(now),
+    level: @sensors.level.status(now),
+    temperature: @sensors.temperature.status(now),
+    ph: @sensors.ph.status(now),
+    residual: @sensors.residual.status(now),
+  }
+}
+
+pub fn Basin.outcome(self, credits: CreditTable, now: Moment) -> Outcome {
+  // A basin earns nothing while any of its sensors is missing or stale, and that sensor is named.
+  claim every quantity: Quantity {
+    if not @sensors.get(quantity).is_fresh(now) {
+      result.credit() == 0 and result is :gap(:sensors(faults)) and faults.get(quantity) is not none
+    }
+  }
+
+  // With five good readings, flow and a possible level, it earns what the table gives for them.
+  claim if @sensors.flow.status(now) is :good(flow)
+      and @sensors.level.status(now) is :good(level)
+      and @sensors.temperature.status(now) is :good(temperature)
+      and @sensors.ph.status(now) is :good(ph)
+      and @sensors.residual.status(now) is :good(residual) {
+    if flow != 0 and level <= @tank.depth {
+      result.credit() == (credits.credit(temperature, ph, @tank.ct(level, flow, residual)) else 0)
+    } else {
+      result is :gap(_)
+    }
+  }
+
+  assess(@tank, credits, @statuses(now))
+}
+
+fn assess(tank: Tank, credits: CreditTable, statuses: PerQuantity<Status>) -> Outcome {
+  PerQuantity {
+    flow: :good(flow),
+    level: :good(level),
+    temperature: :good(temperature),
+    ph: :good(ph),
+    residual: :good(residual),
+  } = statuses else return :gap(:sensors(faults(statuses)))
+
+  if flow == 0 { return :gap(:no_flow) }
+  if level > tank.depth { return :gap(:overfull) }
+  ct = tank.ct(level, flow, residual)
+  credit = credits.credit(temperature, ph, ct) else return :gap(:outside_table)
+  :rated(ct, credit)
+}
+
+fn faults(statuses: PerQuantity<Status>) -> PerQuantity<Fault?> {
+  PerQuantity {
+    flow: statuses.flow.fault(),
+    level: statuses.level.fault(),
+    temperature: statuses.temperature.fault(),
+    ph: statuses.ph.fault(),
+    residual: statuses.residual.fault(),
+  }
+}
+
+// Returns the next moment at which the outcome may change, or `limit` if that comes first.
+pub fn Basin.next_change(self, now: Moment, limit: Moment) -> Moment {
+  proved require now < limit
+  claim now < result <= limit
+  claim every later: Moment {
+    if now <= later < result { @statuses(later) == @statuses(now) }
+  }
+
+  var change = @sensors.flow.next_change(now, limit)
+  change = @sensors.level.next_change(now, change)
+  change = @sensors.temperature.next_change(now, change)
+  change = @sensors.ph.next_change(now, change)
+  @sensors.residual.next_change(now, change)
+}

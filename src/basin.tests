@@ -1,0 +1,43 @@
+import ./samples { minute, one_column, sensor, steady_basin }
+
+test "readings with different timestamps are used together while all are fresh" {
+  var basin = steady_basin()
+  basin.sensors.flow = sensor([(0, 600), (7, 300)])
+  basin.sensors.residual = sensor([(0, 1), (11, 1.6)])
+  expect basin.outcome(one_column(), minute(6)) == :rated(40, 1)
+  expect basin.outcome(one_column(), minute(7)) == :rated(80, 2)
+  expect basin.outcome(one_column(), minute(11)) == :rated(128, 3)
+  expect basin.next_change(minute(7), limit: minute(99)) == minute(11)
+}
+
+test "each sensor that's at fault is named" {
+  var basin = steady_basin()
+  basin.sensors.level = sensor([(-60, 4)])
+  basin.sensors.ph = sensor([])
+  expect basin.outcome(one_column(), minute(0)) == :gap(:sensors(PerQuantity {
+    flow: none,
+    level: :stale,
+    temperature: none,
+    ph: :missing,
+    residual: none,
+  }))
+}
+
+test "standing water earns nothing" {
+  var basin = steady_basin()
+  basin.sensors.flow = sensor([(0, 0)])
+  expect basin.outcome(one_column(), minute(0)) == :gap(:no_flow)
+}
+
+test "a level above the basin's depth earns nothing" {
+  var basin = steady_basin()
+  basin.sensors.level = sensor([(0, 5), (1, 5.000001)])
+  expect basin.outcome(one_column(), minute(0)) == :rated(50, 1)
+  expect basin.outcome(one_column(), minute(1)) == :gap(:overfull)
+}
+
+test "water that the table doesn't cover earns nothing" {
+  var basin = steady_basin()
+  basin.sensors.temperature = sensor([(0, 11)])
+  expect basin.outcome(one_column(), minute(0)) == :gap(:outside_table)
+}

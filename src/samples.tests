@@ -1,0 +1,38 @@
+// Small basins and a small table, for the tests of several modules.
+import ./basin { Basin }
+import ./contact { Tank }
+import ./credit_table { CreditTable, Entry }
+import ./quantities { Number, PerQuantity }
+import ./series { Reading, Series }
+
+pub fn minute(count: Int) -> Moment { Moment.epoch() + 1m * count }
+
+// Takes pairs of a minute and a value. Each goes stale after an hour.
+pub fn sensor(logged: [(Int, Number)]) -> Frozen<Series> {
+  readings = logged.map(((at, value)) => Reading { at: minute(at), status: :good(value) })
+  Frozen.of(Series(readings, stale_after: 1h))
+}
+
+// For the first hour, its contact time is 40 minutes and its residual is 1 mg/L.
+pub fn steady_basin() -> Basin {
+  Basin {
+    name: "clearwell",
+    tank: Tank { floor_area: 200, depth: 5, baffling_factor: 0.5 },
+    sensors: PerQuantity {
+      flow: sensor([(0, 600)]),
+      level: sensor([(0, 4)]),
+      temperature: sensor([(0, 10)]),
+      ph: sensor([(0, 7)]),
+      residual: sensor([(0, 1)]),
+    },
+  }
+}
+
+// At 10 °C and pH 7, each 40 of CT earns 1 log, up to 3.
+pub fn one_column() -> CreditTable {
+  CreditTable([
+    Entry { temperature: 10, ph: 7, ct: 40, credit: 1 },
+    Entry { temperature: 10, ph: 7, ct: 80, credit: 2 },
+    Entry { temperature: 10, ph: 7, ct: 120, credit: 3 },
+  ])
+}
