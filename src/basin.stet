@@ -1,7 +1,7 @@
 // What one basin earns at one moment.
 import ./contact { Tank }
 import ./credit_table { CreditTable }
-import ./quantities { Credit, Ct, Flow, Level, Number, PerQuantity, Quantity, Residual }
+import ./quantities { Credit, Ct, PerQuantity, Quantity }
 import ./series { Fault, Series, Status }
 
 // Basins can share a sensor, such as the plant's flow meter.
@@ -19,17 +19,25 @@ pub fn Outcome.credit(self) -> Credit {
   }
 }
 
+// An impossible value, such as a historian's -9999, counts as a fault.
+fn Basin.status(self, quantity: Quantity, now: Moment) -> Status {
+  status = @sensors.get(quantity).status(now)
+  if status is :good(value) and not quantity.allows(value) { :bad(:invalid) } else { status }
+}
+
 pub fn Basin.statuses(self, now: Moment) -> PerQuantity<Status> {
   PerQuantity {
-    flow: @sensors.flow.status(now),
-    level: @sensors.level.status(now),
-    temperature: @sensors.temperature.status(now),
-    ph: @sensors.ph.status(now),
-    residual: @sensors.residual.status(now),
+    flow: @status(:flow, now),
+    level: @status(:level, now),
+    temperature: @status(:temperature, now),
+    ph: @status(:ph, now),
+    residual: @status(:residual, now),
   }
 }
 
 pub fn Basin.outcome(self, credits: CreditTable, now: Moment) -> Outcome {
+  claim never panics
+
   // A basin earns nothing while any of its sensors is missing or stale, and that sensor is named.
   claim every quantity: Quantity {
     if not @sensors.get(quantity).is_fresh(now) {
@@ -38,11 +46,11 @@ pub fn Basin.outcome(self, credits: CreditTable, now: Moment) -> Outcome {
   }
 
   // With five good readings, flow and a possible level, it earns what the table gives for them.
-  claim if @sensors.flow.status(now) is :good(flow)
-      and @sensors.level.status(now) is :good(level)
-      and @sensors.temperature.status(now) is :good(temperature)
-      and @sensors.ph.status(now) is :good(ph)
-      and @sensors.residual.status(now) is :good(residual) {
+  claim if @status(:flow, now) is :good(flow)
+      and @status(:level, now) is :good(level)
+      and @status(:temperature, now) is :good(temperature)
+      and @status(:ph, now) is :good(ph)
+      and @status(:residual, now) is :good(residual) {
     if flow != 0 and level <= @tank.depth {
       result.credit() == (credits.credit(temperature, ph, @tank.ct(level, flow, residual)) else 0)
     } else {
@@ -50,10 +58,7 @@ pub fn Basin.outcome(self, credits: CreditTable, now: Moment) -> Outcome {
     }
   }
 
-  assess(@tank, credits, @statuses(now))
-}
-
-fn assess(tank: Tank, credits: CreditTable, statuses: PerQuantity<Status>) -> Outcome {
+  statuses = @statuses(now)
   PerQuantity {
     flow: :good(flow),
     level: :good(level),
@@ -63,8 +68,8 @@ fn assess(tank: Tank, credits: CreditTable, statuses: PerQuantity<Status>) -> Ou
   } = statuses else return :gap(:sensors(faults(statuses)))
 
   if flow == 0 { return :gap(:no_flow) }
-  if level > tank.depth { return :gap(:overfull) }
-  ct = tank.ct(level, flow, residual)
+  if level > @tank.depth { return :gap(:overfull) }
+  ct = @tank.ct(level, flow, residual)
   credit = credits.credit(temperature, ph, ct) else return :gap(:outside_table)
   :rated(ct, credit)
 }

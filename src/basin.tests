@@ -23,6 +23,19 @@ test "each sensor that's at fault is named" {
   }))
 }
 
+test "an impossible reading is a fault" {
+  var basin = steady_basin()
+  basin.sensors.flow = sensor([(0, -0.000001)])
+  basin.sensors.residual = sensor([(0, 9999)])
+  expect basin.outcome(one_column(), minute(0)) == :gap(:sensors(PerQuantity {
+    flow: :invalid,
+    level: none,
+    temperature: none,
+    ph: none,
+    residual: :invalid,
+  }))
+}
+
 test "standing water earns nothing" {
   var basin = steady_basin()
   basin.sensors.flow = sensor([(0, 0)])

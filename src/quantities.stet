@@ -23,6 +23,16 @@ pub table Quantity | label: Str {
   residual         | "residual"
 }
 
+pub fn Quantity.allows(self, value: Number) -> Bool {
+  match self {
+    :flow => Flow.of(value) is not none
+    :level => Level.of(value) is not none
+    :temperature => Temperature.of(value) is not none
+    :ph => Ph.of(value) is not none
+    :residual => Residual.of(value) is not none
+  }
+}
+
 pub data PerQuantity<T> { flow: T, level: T, temperature: T, ph: T, residual: T }
 
 pub fn PerQuantity.get(self, quantity: Quantity) -> read T {
