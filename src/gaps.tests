@@ -1,0 +1,34 @@
+import ./quantities { PerQuantity }
+import ./samples { minute, one_column, sensor, steady_basin }
+import ./series { Fault }
+
+fn minutes(from: Int, until: Int) -> Period { Period { from: minute(from), until: minute(until) } }
+
+fn faulty(flow: Fault? = none, ph: Fault? = none) -> Cause {
+  :sensors(PerQuantity { flow, level: none, temperature: none, ph, residual: none })
+}
+
+test "fresh sensors leave no gaps" {
+  expect find(steady_basin(), one_column(), minutes(0, 60)).is_empty()
+}
+
+test "a gap isn't split by other sensors' readings, but is when its cause changes" {
+  var basin = steady_basin()
+  basin.sensors.ph = sensor([(20, 7)])
+  basin.sensors.flow = sensor([(-50, 600), (30, 600)])
+  basin.sensors.residual = sensor([(0, 1), (5, 2), (25, 1)])
+  expect find(basin, one_column(), minutes(0, 60)) == [
+    Gap { period: minutes(0, 10), cause: faulty(ph: :missing) },
+    Gap { period: minutes(10, 20), cause: faulty(flow: :stale, ph: :missing) },
+    Gap { period: minutes(20, 30), cause: faulty(flow: :stale) },
+  ]
+}
+
+test "separate gaps with one cause stay separate, and are cut off at the period's ends" {
+  var basin = steady_basin()
+  basin.sensors.flow = sensor([(0, 0), (10, 600), (20, 0)])
+  expect find(basin, one_column(), minutes(5, 30)) == [
+    Gap { period: minutes(5, 10), cause: :no_flow },
+    Gap { period: minutes(20, 30), cause: :no_flow },
+  ]
+}
