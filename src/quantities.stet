@@ -45,6 +45,16 @@ pub fn PerQuantity.get(self, quantity: Quantity) -> read T {
   }
 }
 
+pub fn PerQuantity.map<T, U>(self, f: fn(T) -> U) -> PerQuantity<U> {
+  PerQuantity {
+    flow: f(@flow),
+    level: f(@level),
+    temperature: f(@temperature),
+    ph: f(@ph),
+    residual: f(@residual),
+  }
+}
+
 // Writes a number without its trailing zeros.
 pub fn plain(number: Number) -> Text { number.text().without_trailing_zeros() }
 

@@ -1,0 +1,22 @@
+{
+  "time_zone": "America/Chicago",
+  "stale_after_seconds": {
+    "flow": 3600, "level": 3600, "temperature": 14400, "ph": 14400, "residual": 3600
+  },
+  "basins": [
+    {
+      "name": "contact tank",
+      "length_m": 20, "width_m": 10, "depth_m": 5, "baffling_factor": 0.5,
+      "sensors": {
+        "flow": "FT-1", "level": "LT-1", "temperature": "TT-1", "ph": "PH-1", "residual": "CL-1"
+      }
+    },
+    {
+      "name": "clearwell",
+      "diameter_m": 20, "depth_m": 8, "baffling_factor": 0.3,
+      "sensors": {
+        "flow": "FT-1", "level": "LT-2", "temperature": "TT-1", "ph": "PH-1", "residual": "CL-2"
+      }
+    }
+  ]
+}

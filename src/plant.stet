@@ -1,0 +1,97 @@
+// Reads the plant's description from its JSON file.
+import json { Json }
+import tzdata
+import zone
+import ./contact { BafflingFactor, Length, Tank }
+import ./input { BadInput }
+import ./quantities { PerQuantity, Quantity }
+
+type Name = Text
+  where not it.is_empty() and it == it.trim(), "can't be blank or have spaces around it"
+
+type Seconds = Int where it >= 1
+
+data PlantFile is Json {
+  time_zone: Text,
+  stale_after_seconds: PerQuantity<Seconds>,
+  basins: List<BasinEntry>,
+}
+
+data BasinEntry {
+  name: Name,
+  length_m: Length?,
+  width_m: Length?,
+  diameter_m: Length?,
+  depth_m: Length,
+  baffling_factor: BafflingFactor,
+  sensors: PerQuantity<Name>,
+}
+
+pub data BasinPlan { name: Text, tank: Tank, sensor_names: PerQuantity<Text> }
+pub data SensorPlan { quantity: Quantity, stale_after: Duration }
+
+// `sensors` has every sensor that a basin names.
+pub type Plant {
+  pub readonly time_zone: zone.Zone,
+  pub readonly basins: List<BasinPlan>,
+  pub readonly sensors: Map<Text, SensorPlan>,
+}
+
+pub fn parse(text: Str) -> Plant {
+  file = json.decode_strict<PlantFile>(text) catch e { fail BadInput { message: "{e}" } }
+  time_zone = tzdata.load(file.time_zone) else fail BadInput {
+    message: "\"{file.time_zone}\" isn't a time zone, such as America/Chicago",
+  }
+
+  if file.basins.is_empty() { fail BadInput { message: "the plant has no basins" } }
+
+  var basins = List<BasinPlan>(), names = Set<Text>()
+  for entry in file.basins {
+    // A basin that's listed twice would earn its credit twice.
+    if names.has(entry.name) {
+      fail BadInput { message: "basin \"{entry.name}\" is listed twice" }
+    }
+
+    names.add(entry.name)
+    basins.push(BasinPlan {
+      name: entry.name,
+      tank: entry.tank(),
+      sensor_names: entry.sensors.map(name => Text(name)),
+    })
+  }
+
+  Plant { time_zone, basins, sensors: file.sensors() }
+}
+
+fn BasinEntry.tank(self) -> Tank {
+  floor_area = match (@length_m, @width_m, @diameter_m) {
+    (some(length), some(width), none) => contact.rectangle_area(length, width)
+    (none, none, some(diameter)) => contact.circle_area(diameter)
+    else => fail BadInput {
+      message: "basin \"{@name}\" needs either length_m and width_m, or diameter_m",
+    }
+  }
+
+  Tank { floor_area, depth: @depth_m, baffling_factor: @baffling_factor }
+}
+
+fn PlantFile.sensors(self) -> Map<Text, SensorPlan> {
+  var sensors = Map<Text, SensorPlan>()
+  for basin in @basins {
+    for quantity in Quantity.all {
+      name = basin.sensors.get(quantity)
+      if sensors.get(name) is some(known) and known.quantity != quantity {
+        fail BadInput {
+          message: "sensor \"{name}\" can't measure both {known.quantity.label} and {quantity.label}",
+        }
+      }
+
+      sensors[name] = SensorPlan {
+        quantity,
+        stale_after: Duration.from_seconds(@stale_after_seconds.get(quantity)),
+      }
+    }
+  }
+
+  sensors
+}

@@ -1,0 +1,38 @@
+const example: Str = embed "../example/plant.json"
+
+// Returns what's wrong with the example after this edit.
+fn problem(before: Str, after: Str) -> Text {
+  _ = parse(example.replace(before, after)) catch e { return e.message }
+  "none"
+}
+
+test "basins may be rectangular or round, and may share sensors" {
+  plant = parse(example)
+  expect plant.basins.map(basin => basin.tank) == [
+    Tank { floor_area: 200, depth: 5, baffling_factor: 0.5 },
+    Tank { floor_area: 314.159265, depth: 8, baffling_factor: 0.3 },
+  ]
+  expect plant.sensors.keys() == ["FT-1", "LT-1", "TT-1", "PH-1", "CL-1", "LT-2", "CL-2"]
+  expect plant.sensors.get("PH-1") == SensorPlan { quantity: :ph, stale_after: 4h }
+}
+
+test "a factor that would lengthen the contact time is refused" {
+  expect problem("0.5", "1.000001")
+    == `"basins[0].baffling_factor": must be more than 0 and at most 1`
+  expect problem("0.5", "1") == "none"
+}
+
+test "other mistakes are described" {
+  expect problem("America/Chicago", "Central")
+    == `"Central" isn't a time zone, such as America/Chicago`
+  expect problem("clearwell", "contact tank") == `basin "contact tank" is listed twice`
+  expect problem("CL-2", "LT-1") == `sensor "LT-1" can't measure both level and residual`
+  expect problem("width_m", "diameter_m")
+    == `basin "contact tank" needs either length_m and width_m, or diameter_m`
+  expect problem("width_m", "width_ft")
+    == `"basins[0]": line 9: the name at column 23 isn't allowed here. Did you mean width_m?`
+  expect problem(`"flow": 3600`, `"flow": 0`).contains("stale_after_seconds.flow")
+  expect problem(`, "residual": "CL-2"`, "").contains("basins[1].sensors.residual")
+  expect problem(`"CL-2"`, `"CL-2 "`).contains("basins[1].sensors.residual")
+  expect problem(example[example.find('[') else 0..], "[]}") == "the plant has no basins"
+}
