@@ -1,0 +1,56 @@
+// Gathers the readings from any number of log files, and hands them to the basins.
+import ./basin { Basin }
+import ./input { Rows }
+import ./log_cells
+import ./plant { Plant }
+import ./series { Reading, Series }
+
+pub type Logs {
+  readings: Map<Text, List<Reading>>,
+  pub readonly ignored_sensors: Set<Text>,  // those that no basin names
+}
+
+pub fn Logs.new() -> Logs { Logs { readings: Map(), ignored_sensors: Set() } }
+
+// Each file needs its own.
+pub fn new_rows() -> Rows { Rows(["time", "sensor", "value"]) }
+
+pub fn Logs.add_row(edit self, row: Rows, plant: Plant) {
+  name = row.cell("sensor")
+  sensor = plant.sensors.get(name) else {
+    @ignored_sensors.add(name)
+    return
+  }
+
+  // Without its time, there's no telling which day a low reading belongs to, so it can't be
+  // skipped.
+  at = log_cells.read_time(row.cell("time"), plant.time_zone) catch problem {
+    fail row.bad_cell("time", problem.message)
+  }
+
+  status = log_cells.read_status(row.cell("value"), sensor.quantity)
+  @readings.get_or_insert(name, []).push(Reading { at, status })
+}
+
+// Returns the times of the first and the last reading.
+pub fn Logs.extent(self) -> (Moment, Moment)? {
+  firsts = @readings.filter_map((_, readings) => readings.map(reading => reading.at).min())
+  lasts = @readings.filter_map((_, readings) => readings.map(reading => reading.at).max())
+  (try firsts.min(), try lasts.max())
+}
+
+pub fn Logs.into_basins(take self, plant: Plant) -> List<Basin> {
+  var readings = take @readings, by_name = Map<Text, Frozen<Series>>()
+  for name, sensor in plant.sensors {
+    logged = readings.swap_remove(name) else List<Reading>()
+    by_name[name] = Frozen.of(Series(logged, sensor.stale_after))
+  }
+
+  plant.basins.map(plan => Basin {
+    name: plan.name,
+    tank: plan.tank,
+    sensors: plan.sensor_names.map(
+      name => copy (by_name.get(name) else panic("the plant lists every sensor"))
+    ),
+  })
+}

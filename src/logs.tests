@@ -1,0 +1,49 @@
+import time
+import ./input { BadInput }
+import ./plant as plant_file
+
+const example: Str = embed "../example/plant.json"
+
+fn logs_of(files: [Str]) -> Logs {
+  plant = plant_file.parse(example)
+  var logs = Logs()
+  for file in files {
+    var rows = new_rows()
+    for line in file.lines() {
+      if rows.add_line(line) { logs.add_row(rows, plant) }
+    }
+
+    rows.finish()
+  }
+
+  logs
+}
+
+fn utc(clock: Str) -> Moment {
+  time.parse("2027-01-05T{clock}:00Z") else panic("that's a time")
+}
+
+test "readings from several files reach each basin that names their sensor" {
+  logs = logs_of([
+    "time,sensor,value\n2027-01-05 03:00,FT-1,700\n2027-01-05 02:30,CL-2,1.1\n",
+    "sensor,value,time\nFT-1,600,2027-01-05T08:00Z\n",
+  ])
+  expect logs.extent() == (utc("08:00"), utc("09:00"))
+
+  basins = logs.into_basins(plant_file.parse(example))
+  expect basins.map(basin => basin.statuses(utc("08:45")).flow) == [:good(600), :good(600)]
+  expect basins.map(basin => basin.statuses(utc("08:45")).residual) == [:bad(:missing), :good(1.1)]
+  expect basins[1].statuses(utc("09:30")).residual == :bad(:stale)
+}
+
+test "other sensors are ignored, and remembered" {
+  logs = logs_of(["time,sensor,value\n2027-01-05 03:00,turbidity,0.1\n"])
+  expect logs.ignored_sensors.keys() == ["turbidity"]
+  expect logs.extent() is none
+}
+
+test "a reading with a bad time is refused" {
+  expect logs_of(["time,sensor,value\n2026-03-08 02:30,FT-1,600\n"]) fails BadInput {
+    message: `line 2: time "2026-03-08 02:30" was skipped when the clocks went forward`,
+  }
+}
