@@ -1,0 +1,102 @@
+// Writes a day's report as text.
+import decimal
+import unicode
+import zone
+import ./basin { Cause }
+import ./day { BasinDay, Day }
+import ./period { Period }
+import ./quantities { Number, Quantity, plain }
+import ./series { Status }
+
+pub fn headline(day: Day, time_zone: zone.Zone) -> Text {
+  gap_count = day.basins.sum(basin => basin.gaps.size)
+  gaps = if gap_count == 0 { "no gaps" } else { gap_count.with_noun("gap", "gaps") }
+  "{day.date}  credit {plain(day.worst.credit)}, worst at {clock(day.worst.at, time_zone)}, {gaps}\n"
+}
+
+// The headline, each basin at the worst moment, and the gaps.
+pub fn full(day: Day, time_zone: zone.Zone) -> Text {
+  var text = "{headline(day, time_zone)}\n{indent(basin_table(day))}\n"
+  if day.basins.any(basin => not basin.gaps.is_empty()) {
+    text.add("{indent(gap_table(day, time_zone))}\n")
+  }
+
+  text
+}
+
+fn basin_table(day: Day) -> Text {
+  var rows: List<List<Text>> = [
+    ["basin", "flow m³/h", "level m", "°C", "pH", "residual mg/L", "contact min", "CT", "credit"],
+  ]
+  for basin in day.basins { rows.push(basin_row(basin)) }
+  unicode.format_table(rows, rows[0].map(title => if title == "basin" {
+    unicode.Align.left
+  } else {
+    :right
+  }))
+}
+
+fn basin_row(basin: BasinDay) -> List<Text> {
+  var row: List<Text> = [basin.name]
+  for quantity in Quantity.all { row.push(status_text(basin.statuses.get(quantity))) }
+  row.push(if basin.contact_minutes is some(minutes) { two_places(minutes) } else { "-" })
+  row.push(if basin.outcome is :rated(ct, _) { two_places(ct) } else { "-" })
+  row.push(plain(basin.outcome.credit()))
+  row
+}
+
+fn status_text(status: Status) -> Text {
+  match status {
+    :good(value) => plain(value)
+    :bad(fault) => fault.name
+  }
+}
+
+fn gap_table(day: Day, time_zone: zone.Zone) -> Text {
+  var rows: List<List<Text>> = [["gap in", "from", "until", "length", "cause"]]
+  for basin in day.basins {
+    for gap in basin.gaps {
+      from = clock(gap.period.from, time_zone)
+      until: Text = if gap.period.until == day.period.until {
+        "end of day"
+      } else {
+        clock(gap.period.until, time_zone)
+      }
+
+      rows.push([basin.name, from, until, length(gap.period), cause_text(gap.cause)])
+    }
+  }
+
+  unicode.format_table(rows, [:left, :left, :left, :right])
+}
+
+fn cause_text(cause: Cause) -> Text {
+  match cause {
+    :sensors(faults) => Quantity.all
+      .filter_map(quantity => faults.get(quantity).map(fault => "{quantity.label} {fault.name}"))
+      .join(", ")
+    :no_flow => "no flow"
+    :overfull => "level above the basin's depth"
+    :outside_table => "temperature or pH outside the table"
+  }
+}
+
+// The zone's abbreviation tells apart the two times that a clock shows when it goes back.
+fn clock(moment: Moment, time_zone: zone.Zone) -> Text {
+  "{time_zone.format("%H:%M:%S", moment)}{fraction(moment.micros())} {time_zone.format("%Z", moment)}"
+}
+
+fn length(period: Period) -> Text {
+  span = period.until - period.from
+  "{span / 1h}:{(span / 1m % 60).zero_pad(2)}:{(span / 1s % 60).zero_pad(2)}{fraction(span.micros())}"
+}
+
+// The part of a second, such as ".25", or nothing if there's none.
+fn fraction(micros: Int) -> Text {
+  plain(Number.units(micros.floor_mod(1_000_000))).trim_prefix("0")
+}
+
+// Rounds down, so that a CT never looks as if it had reached an entry.
+fn two_places(number: Number) -> Text { decimal.text(number.units / 10_000, 2) }
+
+fn indent(table_text: Str) -> Text { table_text.lines().map(line => "  {line}\n").join("") }
