@@ -1,7 +1,7 @@
 {
   "time_zone": "America/Chicago",
   "stale_after_seconds": {
-    "flow": 3600, "level": 3600, "temperature": 14400, "ph": 14400, "residual": 3600
+    "flow": 14400, "level": 14400, "temperature": 43200, "ph": 43200, "residual": 14400
   },
   "basins": [
     {

@@ -33,7 +33,7 @@ test "readings from several files reach each basin that names their sensor" {
   basins = logs.into_basins(plant_file.parse(example))
   expect basins.map(basin => basin.statuses(utc("08:45")).flow) == [:good(600), :good(600)]
   expect basins.map(basin => basin.statuses(utc("08:45")).residual) == [:bad(:missing), :good(1.1)]
-  expect basins[1].statuses(utc("09:30")).residual == :bad(:stale)
+  expect basins[1].statuses(utc("12:30")).residual == :bad(:stale)
 }
 
 test "other sensors are ignored, and remembered" {

@@ -13,7 +13,7 @@ test "basins may be rectangular or round, and may share sensors" {
     Tank { floor_area: 314.159265, depth: 8, baffling_factor: 0.3 },
   ]
   expect plant.sensors.keys() == ["FT-1", "LT-1", "TT-1", "PH-1", "CL-1", "LT-2", "CL-2"]
-  expect plant.sensors.get("PH-1") == SensorPlan { quantity: :ph, stale_after: 4h }
+  expect plant.sensors.get("PH-1") == SensorPlan { quantity: :ph, stale_after: 12h }
 }
 
 test "a factor that would lengthen the contact time is refused" {
@@ -31,7 +31,7 @@ test "other mistakes are described" {
     == `basin "contact tank" needs either length_m and width_m, or diameter_m`
   expect problem("width_m", "width_ft")
     == `"basins[0]": line 9: the name at column 23 isn't allowed here. Did you mean width_m?`
-  expect problem(`"flow": 3600`, `"flow": 0`).contains("stale_after_seconds.flow")
+  expect problem(`"flow": 14400`, `"flow": 0`).contains("stale_after_seconds.flow")
   expect problem(`, "residual": "CL-2"`, "").contains("basins[1].sensors.residual")
   expect problem(`"CL-2"`, `"CL-2 "`).contains("basins[1].sensors.residual")
   expect problem(example[example.find('[') else 0..], "[]}") == "the plant has no basins"
