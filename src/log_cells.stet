@@ -6,7 +6,6 @@ import ./series { Status }
 
 pub table TimeProblem | message: Str {
   malformed           | "must be a time such as 2027-01-05 14:30:00, with or without an offset"
-  ambiguous           | "came twice when the clocks went back, so it needs an offset such as -05:00"
   skipped             | "was skipped when the clocks went forward"
   out_of_range        | "must be in the years 1 to 9998"
 }
@@ -14,13 +13,16 @@ pub table TimeProblem | message: Str {
 // Every day in these years has a start and an end in every time zone.
 pub fn is_supported_year(year: Int) -> Bool { 1 <= year <= 9998 }
 
+// A local time comes twice when the clocks go back.
+pub type LoggedTime = exact(Moment) | either(Moment, Moment)
+
 // A time with no offset is the plant's local time.
-pub fn read_time(text: Str, time_zone: zone.Zone) -> Moment {
+pub fn read_time(text: Str, time_zone: zone.Zone) -> LoggedTime {
   parsed = zone.parse_iso8601(text) else fail TimeProblem.malformed
   if not is_supported_year(parsed.local_time().date.year) { fail TimeProblem.out_of_range }
   match parsed.moment_in(time_zone) {
-    :unique(moment) => moment
-    :ambiguous(_, _) => fail TimeProblem.ambiguous
+    :unique(moment) => :exact(moment)
+    :ambiguous(first, second) => :either(first, second)
     :skipped(_, _) => fail TimeProblem.skipped
   }
 }

@@ -1,18 +1,21 @@
 import time
 import tzdata
 
-fn in_chicago(text: Str) -> Moment {
+fn in_chicago(text: Str) -> LoggedTime {
   read_time(text, tzdata.load("America/Chicago") else panic("that's a time zone"))
 }
 
+fn utc(text: Str) -> Moment { time.parse(text) else panic("that's a time") }
+
 test "a time is local unless it has an offset" {
   expect in_chicago(each("2027-01-05 14:30", "2027-01-05T20:30:00Z", "2027-01-05 21:30:00+01:00"))
-    == time.parse("2027-01-05T20:30:00Z")
+    == :exact(utc("2027-01-05T20:30:00Z"))
 }
 
 test "a time that can't be placed isn't guessed" {
-  expect in_chicago("2026-11-01 01:30") fails :ambiguous
-  expect in_chicago("2026-11-01 01:30-06:00") == time.parse("2026-11-01T07:30:00Z")
+  expect in_chicago("2026-11-01 01:30")
+    == :either(utc("2026-11-01T06:30:00Z"), utc("2026-11-01T07:30:00Z"))
+  expect in_chicago("2026-11-01 01:30-06:00") == :exact(utc("2026-11-01T07:30:00Z"))
   expect in_chicago("2026-03-08 02:30") fails :skipped
   expect in_chicago(each("", "1/5/2027 14:30", "2027-02-30 00:00")) fails :malformed
   expect in_chicago(each("0000-01-01 00:00", "9999-12-31 23:59")) fails :out_of_range

@@ -24,12 +24,21 @@ pub fn Logs.add_row(edit self, row: Rows, plant: Plant) {
 
   // Without its time, there's no telling which day a low reading belongs to, so it can't be
   // skipped.
-  at = log_cells.read_time(row.cell("time"), plant.time_zone) catch problem {
+  logged_time = log_cells.read_time(row.cell("time"), plant.time_zone) catch problem {
     fail row.bad_cell("time", problem.message)
   }
 
-  status = log_cells.read_status(row.cell("value"), sensor.quantity)
-  @readings.get_or_insert(name, []).push(Reading { at, status })
+  edit readings = @readings.get_or_insert(name, [])
+  match logged_time {
+    :exact(at) => readings.push(Reading {
+      at,
+      status: log_cells.read_status(row.cell("value"), sensor.quantity),
+    })
+    // A guess could hide a low reading, so the sensor counts as faulty at both.
+    :either(first, second) => for at in [first, second] {
+      readings.push(Reading { at, status: :bad(:ambiguous) })
+    }
+  }
 }
 
 // Returns the times of the first and the last reading.

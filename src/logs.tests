@@ -42,6 +42,16 @@ test "other sensors are ignored, and remembered" {
   expect logs.extent() is none
 }
 
+test "a reading in the hour that comes twice is a fault both times, until the next reading" {
+  logs = logs_of([
+    "time,sensor,value\n2026-11-01 00:30,FT-1,5\n2026-11-01 01:30,FT-1,6\n2026-11-01 02:30,FT-1,7\n",
+  ])
+  basins = logs.into_basins(plant_file.parse(example))
+  start = time.parse("2026-11-01T05:30:00Z") else panic("that's a time")
+  expect [0h, 1h, 2h, 3h].map(later => basins[0].statuses(start + later).flow)
+    == [:good(5), :bad(:ambiguous), :bad(:ambiguous), :good(7)]
+}
+
 test "a reading with a bad time is refused" {
   expect logs_of(["time,sensor,value\n2026-03-08 02:30,FT-1,600\n"]) fails BadInput {
     message: `line 2: time "2026-03-08 02:30" was skipped when the clocks went forward`,

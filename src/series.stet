@@ -8,6 +8,7 @@ pub type Fault =
   | stale        // the latest reading is too old
   | invalid      // it isn't a number, or is an impossible one
   | conflicting  // different values were logged for the same instant
+  | ambiguous    // the log's local time came twice, so the reading may belong to the other
 
 pub type Status = good(Number) | bad(Fault)
 
