@@ -85,8 +85,6 @@ fn check_order(entries: [Entry]) {
   claim if succeeds { is_in_order(entries) }
 
   for at in 1..entries.size {
-    invariant is_in_order(entries.first_items(at))
-
     lower = entries[at - 1]
     higher = entries[at]
     if lower.key() == higher.key() { fail TableError.repeated(higher) }

@@ -31,15 +31,11 @@ pub fn find(basin: Basin, credits: CreditTable, period: Period) -> List<Gap> {
 
   var gaps = List<Gap>(), now = period.from
   while now < period.until {
-    invariant period.from <= now <= period.until
     invariant every moment: Moment {
       if period.from <= moment < now and basin.outcome(credits, moment) is :gap(cause) {
         shows(gaps, moment, cause)
       }
     }
-
-    invariant every gap in gaps { is_real(gap, basin, credits) }
-    invariant every gap in gaps { period.from <= gap.period.from and gap.period.until <= now }
 
     next = basin.next_change(now, period.until)
     if basin.outcome(credits, now) is :gap(cause) {

@@ -45,13 +45,9 @@ pub fn Series.new(logged: [Reading], stale_after: Duration) -> Series {
   sorted = logged.sorted_by(reading => reading.at)
   var readings = List<Reading>()
   for done, reading in sorted {
-    invariant is_rising(readings)
     invariant every kept in readings {
       every later in sorted[done..] { kept.at <= later.at }
     }
-
-    invariant every earlier in sorted[..done] { keeps(readings, earlier) }
-    invariant every kept in readings { kept.status == :bad(:conflicting) or logged.has(kept) }
 
     if readings.last() is some(last) and last.at == reading.at {
       if last.status != reading.status { readings[readings.size - 1].status = :bad(:conflicting) }

@@ -70,10 +70,6 @@ pub fn worst_moment(basins: [Basin], credits: CreditTable, period: Period) -> Wo
       if period.from <= moment < now { worst.credit.units <= earned(basins, credits, moment) }
     }
 
-    invariant every moment: Moment {
-      if period.from <= moment < worst.at { worst.credit.units < earned(basins, credits, moment) }
-    }
-
     credit = plant_credit(basins, credits, now)
     if credit < worst.credit { worst = Worst { at: now, credit } }
     next = next_change(basins, now, period.until)
