@@ -77,13 +77,15 @@ Proved, for any table, basins and readings once they've been read from the files
   of a neighboring temperature and pH. A temperature or pH outside the table gets none.
 - Given the floor area, a CT reaches just the entries that the exact formula's does. More flow, a
   lower level or less residual never raises it.
-- Putting a sensor's readings in order loses none, and makes up no value.
+- Putting a sensor's readings in order loses none and makes none up, except that those which
+  disagree about one instant become a conflict.
 - A basin earns nothing while any of its sensors is missing or stale. With five good readings, some
   flow and a level within its depth, it earns what the table gives for the latest readings.
 - A period's credit is what the basins earned together at one moment in it, and no moment was worse.
 - A basin's list of gaps covers every moment at which it had one, with the cause, and no other.
 
 Only tested: reading the files, rounding readings that have over six decimal places, a round basin's
-area, where days begin and end, which kind of fault a sensor is said to have, and putting the report
-together and printing it. The tests compare the built program's daily credits and gaps with an
-independent model's on 200 random plants, and run it on a year of readings.
+area, the ranges of possible readings, where days begin and end, which kind of fault a sensor is
+said to have, and putting the report together and printing it. The tests compare the built program's
+daily credits and gaps with an independent model's on 200 random plants, and run it on a year of
+readings.

@@ -21,6 +21,11 @@ pub fn Outcome.credit(self) -> Credit {
 
 // An impossible value, such as a historian's -9999, counts as a fault.
 fn Basin.status(self, quantity: Quantity, now: Moment) -> Status {
+  claim match @sensors.get(quantity).status(now) {
+    :good(value) => if quantity.allows(value) { result == :good(value) } else { result is :bad(_) }
+    :bad(fault) => result == :bad(fault)
+  }
+
   status = @sensors.get(quantity).status(now)
   if status is :good(value) and not quantity.allows(value) { :bad(:invalid) } else { status }
 }

@@ -55,6 +55,13 @@ pub fn PerQuantity.map<T, U>(self, f: fn(T) -> U) -> PerQuantity<U> {
   }
 }
 
+// The claims about sensors all go through `get`, so they'd miss a slip in it.
+pub proof fn each_quantity_has_its_own_field(values: PerQuantity<Int>) {
+  claim values.get(:flow) == values.flow, values.get(:level) == values.level
+  claim values.get(:temperature) == values.temperature, values.get(:ph) == values.ph
+  claim values.get(:residual) == values.residual
+}
+
 // Writes a number without its trailing zeros.
 pub fn plain(number: Number) -> Text { number.text().without_trailing_zeros() }
 

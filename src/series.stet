@@ -34,13 +34,19 @@ spec fn keeps(readings: [Reading], logged: Reading) -> Bool {
   }
 }
 
+spec fn is_conflict(logged: [Reading], kept: Reading) -> Bool {
+  kept.status == :bad(:conflicting) and any a in logged {
+    any b in logged { a.at == kept.at and b.at == kept.at and a.status != b.status }
+  }
+}
+
 // Takes the readings in any order. One that's repeated, as where two exports overlap, counts once.
 pub fn Series.new(logged: [Reading], stale_after: Duration) -> Series {
   claim result.stale_after == stale_after
 
   // No reading is lost or made up.
   claim every reading in logged { keeps(result.readings, reading) }
-  claim every kept in result.readings { kept.status == :bad(:conflicting) or logged.has(kept) }
+  claim every kept in result.readings { logged.has(kept) or is_conflict(logged, kept) }
 
   sorted = logged.sorted_by(reading => reading.at)
   var readings = List<Reading>()
