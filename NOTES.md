@@ -25,8 +25,10 @@
   affects.
 - A reading is invalid outside these ranges: flow 0 to 1,000,000,000 m³/h, level 0 to 1000 m,
   temperature -100 to 100 °C, pH 0 to 14 and residual 0 to 100 mg/L.
-- A reading with over six decimal places is rounded so that it can't earn more. Floor area is rounded
-  down to six places, and the contact time and CT that are shown to two. Both stop at 10¹².
+- A reading with over six decimal places is rounded so that it can't earn more. It's never rounded
+  into its range, or down to the basin's depth.
+- Floor area is rounded down to six places, and the contact time and CT that are shown to two. Both
+  stop at 10¹².
 - A basin's dimensions are above 0 and at most 1000 m. The plant's numbers have at most six decimal
   places, and the table's five. A table's credits are 0 to 1000.
 - A table is refused if, for one temperature and pH, a CT is listed twice or more CT earns less.
@@ -35,7 +37,8 @@
   things.
 - A line of a log that's malformed, or whose time can't be read, was skipped by a clock change or is
   outside the years 1 to 9998, stops the run before anything is reported.
-- A reading that's repeated exactly counts once.
+- A reading that's repeated exactly counts once. So do two long ones for the same instant that only
+  differ after the sixth decimal place, since either would earn the same.
 - Readings of sensors that no basin names are ignored, and those names are listed on standard error.
 - A day that's chosen with `--from` or `--to` is reported even if it has no readings. With neither,
   logs with no readings are an error.

@@ -1,7 +1,8 @@
 // What one basin earns at one moment.
 import ./contact { Tank }
 import ./credit_table { CreditTable }
-import ./quantities { Credit, Ct, PerQuantity, Quantity }
+import ./measured
+import ./quantities { Credit, Ct, Number, PerQuantity, Quantity }
 import ./series { Fault, Series, Status }
 
 // Basins can share a sensor, such as the plant's flow meter.
@@ -19,18 +20,25 @@ pub fn Outcome.credit(self) -> Credit {
   }
 }
 
-// An impossible value, such as a historian's -9999, counts as a fault.
-fn Basin.status(self, quantity: Quantity, now: Moment) -> Status {
+// The reading is rounded here, since basins of different depths can share a sensor. An impossible
+// value, such as a historian's -9999, counts as a fault.
+fn Basin.status(self, quantity: Quantity, now: Moment) -> Status<Number> {
   claim match @sensors.get(quantity).status(now) {
-    :good(value) => if quantity.allows(value) { result == :good(value) } else { result is :bad(_) }
+    :good(reading) => match measured.round(reading, quantity, @tank.depth) {
+      some(value) => result == :good(value)
+      none => result == :bad(:invalid)
+    }
     :bad(fault) => result == :bad(fault)
   }
 
-  status = @sensors.get(quantity).status(now)
-  if status is :good(value) and not quantity.allows(value) { :bad(:invalid) } else { status }
+  match @sensors.get(quantity).status(now) {
+    :good(reading) =>
+      :good(measured.round(reading, quantity, @tank.depth) else return :bad(:invalid))
+    :bad(fault) => :bad(fault)
+  }
 }
 
-pub fn Basin.statuses(self, now: Moment) -> PerQuantity<Status> {
+pub fn Basin.statuses(self, now: Moment) -> PerQuantity<Status<Number>> {
   PerQuantity {
     flow: @status(:flow, now),
     level: @status(:level, now),
@@ -79,7 +87,7 @@ pub fn Basin.outcome(self, credits: CreditTable, now: Moment) -> Outcome {
   :rated(ct, credit)
 }
 
-fn faults(statuses: PerQuantity<Status>) -> PerQuantity<Fault?> {
+fn faults(statuses: PerQuantity<Status<Number>>) -> PerQuantity<Fault?> {
   PerQuantity {
     flow: statuses.flow.fault(),
     level: statuses.level.fault(),

@@ -49,6 +49,14 @@ test "a level above the basin's depth earns nothing" {
   expect basin.outcome(one_column(), minute(1)) == :gap(:overfull)
 }
 
+test "a long level is too high for one basin, and is rounded down for a deeper one" {
+  var basin = steady_basin()
+  basin.sensors.level = sensor([(0, 5.0000005)])
+  expect basin.outcome(one_column(), minute(0)) == :gap(:overfull)
+  basin.tank.depth = 8
+  expect basin.outcome(one_column(), minute(0)) == :rated(50, 1)
+}
+
 test "water that the table doesn't cover earns nothing" {
   var basin = steady_basin()
   basin.sensors.temperature = sensor([(0, 11)])

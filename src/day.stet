@@ -14,7 +14,7 @@ pub data Day { date: time.Date, period: Period, worst: Worst, basins: List<Basin
 // The gaps are the whole day's, and the rest is as it was at the plant's worst moment.
 pub data BasinDay {
   name: Text,
-  statuses: PerQuantity<Status>,
+  statuses: PerQuantity<Status<Number>>,
   contact_minutes: Number?,
   outcome: Outcome,
   gaps: List<Gap>,

@@ -1,7 +1,8 @@
 // Reads the time and the value on a line of a sensor log.
 import decimal
 import zone
-import ./quantities { Number, Quantity }
+import ./measured { Measured }
+import ./quantities { Number }
 import ./series { Status }
 
 pub table TimeProblem | message: Str {
@@ -28,33 +29,24 @@ pub fn read_time(text: Str, time_zone: zone.Zone) -> LoggedTime {
 }
 
 // Anything but a number is the sensor's fault and not the file's, as with a historian's "Bad".
-pub fn read_status(text: Str, quantity: Quantity) -> Status {
+pub fn read_status(text: Str) -> Status<Measured> {
   if text.is_empty() { return :bad(:missing) }
-  value = Number.read(text) else read_long_number(text, quantity) else return :bad(:invalid)
-  :good(value)
+  :good(read_number(text) else return :bad(:invalid))
 }
 
-// Reads a number that has more places than a Number, such as 7.19999980926514, and rounds it so
-// that it can't earn more.
-fn read_long_number(text: Str, quantity: Quantity) -> Number? {
+fn read_number(text: Str) -> Measured? {
+  number = Number.read(text) else return read_long_number(text)
+  Measured.units(try number.units.checked_mul(10))
+}
+
+// Reads a number that has more places than a Number, as halfway between those on either side.
+fn read_long_number(text: Str) -> Measured? {
   written = try decimal.split(text)
   (digits, exponent) = written.significant()
   extra_places = -exponent - Number.places
   if extra_places <= 0 { return none }  // It's too large, and not too long.
 
-  magnitude = if extra_places >= digits.size {
-    0
-  } else {
-    try digits[..digits.size - extra_places].to_int()
-  }
-
-  below = if written.is_negative { -magnitude - 1 } else { magnitude }
-  above = try below.checked_add(1)
-  Number.units(match quantity {
-    :flow => above
-    :level | :residual => below
-    // Either side of these may be the less favorable. No table entry ends in an odd last place, so
-    // the odd choice has the same neighbors as the reading itself.
-    :temperature | :ph => if below % 2 == 0 { above } else { below }
-  })
+  kept = digits[..max(digits.size - extra_places, 0)]
+  magnitude = try "{kept}5".to_int()
+  Measured.units(if written.is_negative { -magnitude } else { magnitude })
 }

@@ -1,5 +1,7 @@
 import time
 import tzdata
+import ./measured
+import ./quantities { Quantity }
 
 fn in_chicago(text: Str) -> LoggedTime {
   read_time(text, tzdata.load("America/Chicago") else panic("that's a time zone"))
@@ -22,34 +24,58 @@ test "a time that can't be placed isn't guessed" {
 }
 
 test read_status {
-  "1.25", :residual              => :good(1.25)
-  "1.2E+3", :flow                => :good(1200)
-  "", :flow                      => :bad(:missing)
-  "Bad", :flow                   => :bad(:invalid)
-  "NaN", :ph                     => :bad(:invalid)
-  "1e30", :flow                  => :bad(:invalid)
-  "9223372036854.7758071", :flow => :bad(:invalid)
+  "1.25"                  => :good(1.25)
+  "1.2E+3"                => :good(1200)
+  "5.0000009"             => :good(5.0000005)
+  "-1e-400"               => :good(-0.0000005)
+  ""                      => :bad(:missing)
+  "Bad"                   => :bad(:invalid)
+  "NaN"                   => :bad(:invalid)
+  "1e30"                  => :bad(:invalid)
+  "9223372036854"         => :bad(:invalid)
+  "9223372036854.7758071" => :bad(:invalid)
+}
+
+// Returns the number that a basin 5 m deep works with, or none if it's impossible.
+fn as_used(text: Str, quantity: Quantity) -> Number? {
+  :good(reading) = read_status(text) else panic("that's a number")
+  measured.round(reading, quantity, depth: 5)
 }
 
 test "extra places are rounded against the plant" {
-  expect read_status("600.00000000000000000001", :flow) == :good(600.000001)
-  expect read_status("3.9999999", :level) == :good(3.999999)
-  expect read_status("1e-9", :residual) == :good(0)
-  expect read_status("-1e-9", :residual) == :good(-0.000001)
+  expect as_used("600.00000000000000000001", :flow) == 600.000001
+  expect as_used("3.9999999", :level) == 3.999999
+  expect as_used("5.0000009", :level) == 5.000001
+  expect as_used("1e-9", :residual) == 0
+  expect as_used(each("-1e-9", "100.0000009"), :residual) is none
 }
 
 test "extra places never round a temperature or a pH onto a table entry" {
   quantity = each(Quantity.temperature, Quantity.ph)
-  expect read_status("7.0000001", quantity) == :good(7.000001)
-  expect read_status("6.9999999", quantity) == :good(6.999999)
-  expect read_status("-0.0000001", quantity) == :good(-0.000001)
-  expect read_status("7.00000000", quantity) == :good(7)
+  expect as_used("7.0000001", quantity) == 7.000001
+  expect as_used("6.9999999", quantity) == 6.999999
+  expect as_used("7.00000000", quantity) == 7
+  expect as_used("-0.0000001", :temperature) == -0.000001
+  expect as_used("-0.0000001", :ph) is none
 }
 
 test "a long reading is rounded to a Number next to it" (billionths: i32, quantity: Quantity) {
-  :good(value) = read_status("{billionths}e-9", quantity) else panic("that's a number")
+  used = as_used("{billionths}e-9", quantity)
+  expect (used is none) == (billionths < 0 and quantity is not :temperature)
+  value = used else return
   error = value.units * 1000 - billionths
   expect error.abs() < 1000
   if quantity is :flow { expect error >= 0 }
   if quantity is :level | :residual { expect error <= 0 }
+}
+
+test "a number is read exactly, or as halfway between the Numbers around it" (
+  is_negative: Bool,
+  millionths: u32,
+  more_digits: List<u8>,
+) {
+  tail = more_digits.map(digit => "{digit % 10}").join("")
+  units = Int(millionths) * 10 + if more_digits.any(digit => digit % 10 != 0) { 5 } else { 0 }
+  expect read_status("{if is_negative { "-" } else { "" }}{decimal.text(millionths, 6)}{tail}")
+    == :good(Measured.units(if is_negative { -units } else { units }))
 }

@@ -17,7 +17,7 @@ pub fn new_rows() -> Rows { Rows(["time", "sensor", "value"]) }
 
 pub fn Logs.add_row(edit self, row: Rows, plant: Plant) {
   name = row.cell("sensor")
-  sensor = plant.sensors.get(name) else {
+  if not plant.sensors.has(name) {
     @ignored_sensors.add(name)
     return
   }
@@ -30,10 +30,7 @@ pub fn Logs.add_row(edit self, row: Rows, plant: Plant) {
 
   edit readings = @readings.get_or_insert(name, [])
   match logged_time {
-    :exact(at) => readings.push(Reading {
-      at,
-      status: log_cells.read_status(row.cell("value"), sensor.quantity),
-    })
+    :exact(at) => readings.push(Reading { at, status: log_cells.read_status(row.cell("value")) })
     // A guess could hide a low reading, so the sensor counts as faulty at both.
     :either(first, second) => for at in [first, second] {
       readings.push(Reading { at, status: :bad(:ambiguous) })

@@ -65,6 +65,22 @@ test "a second log that contradicts the first can't raise the credit" with scena
   })
 }
 
+test "a long reading isn't rounded out of a gap" with scenarios {
+  with_example(() => {
+    for (lines, cause) in [
+      ("2027-01-04 09:01,LT-1,5.0000009", "level above the basin's depth"),
+      ("2027-01-04 09:01,CL-1,100.0000009", "residual invalid"),
+      ("2027-01-04 09:01,FT-1,-0.0000001", "flow invalid"),
+      ("2027-01-04 09:01,CL-1,2\n2027-01-04 09:01,CL-1,2.0000009", "residual conflicting"),
+    ] {
+      write_file("long.csv", "time,sensor,value\n{lines}\n")
+      printed = run_command("{settings} --to 2027-01-04 {example_logs} long.csv").stdout
+      expect printed.lines()
+        .any(line => line.starts_with("  contact tank  09:01:00") and line.ends_with(cause))
+    }
+  })
+}
+
 test "sensors that the plant doesn't have are pointed out" with scenarios {
   with_example(() => {
     write_file("more.csv", "time,sensor,value\n2027-01-04 07:50,cl-1,0\n")

@@ -45,7 +45,7 @@ fn basin_row(basin: BasinDay) -> List<Text> {
   row
 }
 
-fn status_text(status: Status) -> Text {
+fn status_text(status: Status<Number>) -> Text {
   match status {
     :good(value) => plain(value)
     :bad(fault) => fault.name

@@ -2,13 +2,14 @@
 import ./basin { Basin }
 import ./contact { Tank }
 import ./credit_table { CreditTable, Entry }
-import ./quantities { Number, PerQuantity }
+import ./measured { Measured }
+import ./quantities { PerQuantity }
 import ./series { Reading, Series }
 
 pub fn minute(count: Int) -> Moment { Moment.epoch() + 1m * count }
 
 // Takes pairs of a minute and a value. Each goes stale after an hour.
-pub fn sensor(logged: [(Int, Number)]) -> Frozen<Series> {
+pub fn sensor(logged: [(Int, Measured)]) -> Frozen<Series> {
   readings = logged.map(((at, value)) => Reading { at: minute(at), status: :good(value) })
   Frozen.of(Series(readings, stale_after: 1h))
 }

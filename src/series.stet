@@ -1,7 +1,7 @@
 // One sensor's readings over time. This is how logs with different timestamps are lined up: a
 // reading holds from its own time until the sensor's next one, or until it goes stale. Nothing is
 // interpolated, and no reading counts before it was taken.
-import ./quantities { Number }
+import ./measured { Measured }
 
 pub type Fault =
   | missing      // nothing has been logged yet, or a blank was
@@ -10,13 +10,13 @@ pub type Fault =
   | conflicting  // different values were logged for the same instant
   | ambiguous    // the log's local time came twice, so the reading may belong to the other
 
-pub type Status = good(Number) | bad(Fault)
+pub type Status<T> = good(T) | bad(Fault)
 
 pub fn Status.fault(self) -> Fault? {
   if self is :bad(fault) { fault } else { none }
 }
 
-pub data Reading { at: Moment, status: Status }
+pub data Reading { at: Moment, status: Status<Measured> }
 
 pub type Series { pub readonly readings: List<Reading>, pub readonly stale_after: Duration }
   claim is_rising(@readings)
@@ -83,7 +83,7 @@ fn Series.count_until(self, now: Moment) -> Int {
   @readings.partition_point(reading => reading.at <= now)
 }
 
-pub fn Series.status(self, now: Moment) -> Status {
+pub fn Series.status(self, now: Moment) -> Status<Measured> {
   claim (result is :good(_)) == @is_fresh(now)
   claim every reading in @readings {
     if result is :good(_) and @is_latest(reading, now) { result == reading.status }

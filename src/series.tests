@@ -1,6 +1,6 @@
 fn minute(count: Int) -> Moment { Moment.epoch() + 1m * count }
 
-fn series_of(logged: [(Int, Status)]) -> Series {
+fn series_of(logged: [(Int, Status<Measured>)]) -> Series {
   Series(logged.map(((at, status)) => Reading { at: minute(at), status }), stale_after: 15m)
 }
 

@@ -1,7 +1,8 @@
+import ./measured { Measured }
 import ./samples { minute, one_column, sensor, steady_basin }
 import ./series { Reading, Series }
 
-fn with_residuals(residuals: [(Int, Number)]) -> Basin {
+fn with_residuals(residuals: [(Int, Measured)]) -> Basin {
   var basin = steady_basin()
   basin.sensors.residual = sensor(residuals)
   basin
