@@ -6,12 +6,19 @@ import ./quantities { Credit, Ct, Number, Ph, Temperature, plain }
 
 pub data Entry { temperature: Temperature, ph: Ph, ct: Ct, credit: Credit }
 
+// A Number's last place is kept free, so that a long reading can be rounded to one that isn't an
+// entry.
+pub fn has_five_places(number: Number) -> Bool { number.units % 10 == 0 }
+
 pub type CreditTable {
   pub readonly entries: List<Entry>,
   pub readonly temperatures: List<Number>,
   pub readonly phs: List<Number>,
 }
   claim is_in_order(@entries)
+  claim every entry in @entries {
+    has_five_places(entry.temperature) and has_five_places(entry.ph)
+  }
   claim @temperatures.is_sorted() and @phs.is_sorted()
   claim every entry in @entries { @temperatures.has(entry.temperature) and @phs.has(entry.ph) }
   claim every temperature in @temperatures {
@@ -62,6 +69,10 @@ spec fn comes_before(a: Entry, b: Entry) -> Bool {
 
 // Takes the entries in any order.
 pub fn CreditTable.new(given: [Entry]) -> CreditTable {
+  proved require every entry in given {
+    has_five_places(entry.temperature) and has_five_places(entry.ph)
+  }
+
   claim if succeeds { is_permutation(result.entries, given) }
 
   if given.is_empty() { fail TableError.empty }
@@ -227,4 +238,61 @@ pub spec fn CreditTable.falls_short_nearby(self, temperature: Number, ph: Number
         and @falls_short(near_temperature, near_ph, ct)
     }
   }
+}
+
+// So a CT that's rounded down can't earn more.
+pub proof fn less_ct_never_earns_more(
+  credits: CreditTable,
+  temperature: Number,
+  ph: Number,
+  less: Ct,
+  more: Ct,
+) {
+  require less <= more
+
+  claim (credits.credit(temperature, ph, less) else 0)
+    <= (credits.credit(temperature, ph, more) else 0)
+
+  if neighbors(credits.temperatures, temperature) is some((colder, warmer))
+      and neighbors(credits.phs, ph) is some((lower_ph, higher_ph)) {
+    column_never_falls(credits, colder, lower_ph, less, more)
+    column_never_falls(credits, colder, higher_ph, less, more)
+    column_never_falls(credits, warmer, lower_ph, less, more)
+    column_never_falls(credits, warmer, higher_ph, less, more)
+  }
+}
+
+proof fn column_never_falls(
+  credits: CreditTable,
+  temperature: Number,
+  ph: Number,
+  less: Ct,
+  more: Ct,
+) {
+  require less <= more
+
+  claim credits.column_credit(temperature, ph, less) <= credits.column_credit(temperature, ph, more)
+}
+
+spec fn are_on_same_sides(listed: [Number], a: Number, b: Number) -> Bool {
+  every value in listed { (a < value) == (b < value) and (a > value) == (b > value) }
+}
+
+// So rounding a temperature or a pH changes nothing, if it doesn't reach or leave an entry.
+pub proof fn only_the_sides_matter(
+  credits: CreditTable,
+  temperature: Number,
+  ph: Number,
+  other_temperature: Number,
+  other_ph: Number,
+  ct: Ct,
+) {
+  require are_on_same_sides(credits.temperatures, temperature, other_temperature)
+  require are_on_same_sides(credits.phs, ph, other_ph)
+
+  claim credits.credit(temperature, ph, ct) == credits.credit(other_temperature, other_ph, ct)
+
+  prove neighbors(credits.temperatures, temperature)
+    == neighbors(credits.temperatures, other_temperature)
+  prove neighbors(credits.phs, ph) == neighbors(credits.phs, other_ph)
 }

@@ -23,9 +23,10 @@ fn read_entry(rows: Rows) -> Entry {
   Entry { temperature, ph, ct, credit }
 }
 
-// A Number's last place is kept free, so that a long reading can be rounded to one that isn't an
-// entry.
 fn read_number(rows: Rows, column: Str) -> Number {
-  if Number.read(rows.cell(column)) is some(number) and number.units % 10 == 0 { return number }
+  if Number.read(rows.cell(column)) is some(number) and credit_table.has_five_places(number) {
+    return number
+  }
+
   fail rows.bad_cell(column, "must be a number with at most 5 decimal places")
 }
