@@ -23,6 +23,9 @@
 - Of the moments that tie for worst, the first is reported.
 - A gap is cut at midnight and whenever its cause changes. It's counted once for each basin that it
   affects.
+- If a gap has several causes, it gets the first of these: every sensor that's at fault, no flow, a
+  level above the depth, and a temperature or pH outside the table.
+- Only a number goes stale, even an impossible one. Any other fault lasts until the next reading.
 - A reading is invalid outside these ranges: flow 0 to 1,000,000,000 m³/h, level 0 to 1000 m,
   temperature -100 to 100 °C, pH 0 to 14 and residual 0 to 100 mg/L.
 - A reading with over six decimal places is rounded so that it can't earn more. It's never rounded

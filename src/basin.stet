@@ -14,6 +14,9 @@ pub type Cause = sensors(PerQuantity<Fault?>) | no_flow | overfull | outside_tab
 pub type Outcome = rated(ct: Ct, credit: Credit) | gap(Cause)
 
 pub fn Outcome.credit(self) -> Credit {
+  // The claims about a day all count credit by this, so they'd miss a slip in it.
+  claim if self is :rated(_, credit) { result == credit } else { result == 0 }
+
   match self {
     :rated(_, credit) => credit
     :gap(_) => 0
@@ -39,6 +42,8 @@ fn Basin.status(self, quantity: Quantity, now: Moment) -> Status<Number> {
 }
 
 pub fn Basin.statuses(self, now: Moment) -> PerQuantity<Status<Number>> {
+  claim every quantity: Quantity { result.get(quantity) == @status(quantity, now) }
+
   PerQuantity {
     flow: @status(:flow, now),
     level: @status(:level, now),
@@ -58,16 +63,30 @@ pub fn Basin.outcome(self, credits: CreditTable, now: Moment) -> Outcome {
     }
   }
 
-  // With five good readings, flow and a possible level, it earns what the table gives for them.
+  // The gap names just the sensors that are at fault, each with its own fault.
+  claim every quantity: Quantity {
+    match @status(quantity, now) {
+      :bad(fault) => result is :gap(:sensors(faults)) and faults.get(quantity) == fault
+      :good(_) => if result is :gap(:sensors(faults)) { faults.get(quantity) is none }
+    }
+  }
+
+  // With five good readings, it earns what the table gives for their CT, or the gap says why not.
   claim if @status(:flow, now) is :good(flow)
       and @status(:level, now) is :good(level)
       and @status(:temperature, now) is :good(temperature)
       and @status(:ph, now) is :good(ph)
       and @status(:residual, now) is :good(residual) {
-    if flow != 0 and level <= @tank.depth {
-      result.credit() == (credits.credit(temperature, ph, @tank.ct(level, flow, residual)) else 0)
-    } else {
-      result is :gap(_)
+    match result {
+      :rated(ct, credit) => flow > 0
+        and level <= @tank.depth
+        and ct == @tank.ct(level, flow, residual)
+        and credits.credit(temperature, ph, ct) == credit
+      :gap(:no_flow) => flow == 0
+      :gap(:overfull) => flow > 0 and level > @tank.depth
+      :gap(:outside_table) =>
+        flow > 0 and level <= @tank.depth and not credits.covers(temperature, ph)
+      :gap(:sensors(_)) => false
     }
   }
 

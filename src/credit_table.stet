@@ -199,9 +199,13 @@ fn CreditTable.column_credit(self, temperature: Number, ph: Number, ct: Ct) -> C
   }
 }
 
+pub spec fn CreditTable.covers(self, temperature: Number, ph: Number) -> Bool {
+  is_within(@temperatures, temperature) and is_within(@phs, ph)
+}
+
 // Returns none if the temperature or the pH is outside the table.
 pub fn CreditTable.credit(self, temperature: Number, ph: Number, ct: Ct) -> Credit? {
-  claim (result is not none) == (is_within(@temperatures, temperature) and is_within(@phs, ph))
+  claim (result is not none) == @covers(temperature, ph)
 
   // No neighboring entry is less favorable than the result.
   claim if result is some(credit) {

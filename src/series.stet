@@ -85,9 +85,19 @@ fn Series.count_until(self, now: Moment) -> Int {
 
 pub fn Series.status(self, now: Moment) -> Status<Measured> {
   claim (result is :good(_)) == @is_fresh(now)
+
+  // It's what the latest reading said, unless that was a number that has gone stale.
   claim every reading in @readings {
-    if result is :good(_) and @is_latest(reading, now) { result == reading.status }
+    if @is_latest(reading, now) {
+      if reading.status is :good(_) and now - reading.at >= @stale_after {
+        result == :bad(:stale)
+      } else {
+        result == reading.status
+      }
+    }
   }
+
+  claim if @readings.all(reading => reading.at > now) { result == :bad(:missing) }
 
   latest = @readings.get(@count_until(now) - 1) else return :bad(:missing)
   if latest.status is :good(_) and now - latest.at >= @stale_after { return :bad(:stale) }
