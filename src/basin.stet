@@ -1,7 +1,7 @@
 // What one basin earns at one moment.
 import ./contact { Tank }
 import ./credit_table { CreditTable }
-import ./measured
+import ./measured { Measured }
 import ./quantities { Credit, Ct, Number, PerQuantity, Quantity }
 import ./series { Fault, Series, Status }
 
@@ -129,4 +129,52 @@ pub fn Basin.next_change(self, now: Moment, limit: Moment) -> Moment {
   change = @sensors.temperature.next_change(now, change)
   change = @sensors.ph.next_change(now, change)
   @sensors.residual.next_change(now, change)
+}
+
+// Whatever was rounded, the readings as they were logged support the CT that a basin is rated at.
+pub proof fn ct_holds_as_logged(
+  basin: Basin,
+  credits: CreditTable,
+  now: Moment,
+  ct: Ct,
+  level: Measured,
+  flow: Measured,
+  residual: Measured,
+) {
+  require basin.outcome(credits, now) is :rated(rated_ct, _) and rated_ct == ct
+  require basin.sensors.level.status(now) == :good(level)
+  require basin.sensors.flow.status(now) == :good(flow)
+  require basin.sensors.residual.status(now) == :good(residual)
+
+  claim flow > 0 and measured.excess(level, basin.tank.depth) <= 0
+  claim basin.tank.achieves_as_logged(ct, level, flow, residual)
+
+  if basin.status(:level, now) is :good(used_level)
+      and basin.status(:flow, now) is :good(used_flow)
+      and basin.status(:residual, now) is :good(used_residual) {
+    contact.rounding_adds_no_ct(
+      basin.tank, used_level, used_flow, used_residual, level, flow, residual,
+    )
+  }
+}
+
+// Nor is a temperature or a pH ever rounded into the table.
+pub proof fn table_covers_what_was_logged(
+  basin: Basin,
+  credits: CreditTable,
+  now: Moment,
+  temperature: Measured,
+  ph: Measured,
+) {
+  require basin.outcome(credits, now) is :rated(_, _)
+  require basin.sensors.temperature.status(now) == :good(temperature)
+  require basin.sensors.ph.status(now) == :good(ph)
+
+  claim is_within_as_logged(credits.temperatures, temperature)
+  claim is_within_as_logged(credits.phs, ph)
+}
+
+spec fn is_within_as_logged(listed: [Number], reading: Measured) -> Bool {
+  (any value in listed { measured.excess(reading, value) >= 0 })
+    and (any value in listed { measured.excess(reading, value) <= 0 })
 }

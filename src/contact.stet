@@ -1,4 +1,5 @@
 // Works out contact time and CT from a basin's dimensions. Whatever is rounded is rounded down.
+import ./measured { Measured }
 import ./quantities { Ct, Flow, Level, Number, Residual, max_ct }
 
 pub type Length = Number where 0 < it <= 1000  // m
@@ -27,6 +28,19 @@ pub fn circle_area(diameter: Length) -> Area {
 pub spec fn Tank.achieves(self, ct: Ct, level: Level, flow: Flow, residual: Residual) -> Bool {
   volume = @floor_area.units * level.units
   ct.units * flow.units * million * million <= residual.units * volume * 60 * @baffling_factor.units
+}
+
+// The same for readings that haven't been rounded, whose units are a tenth the size.
+pub spec fn Tank.achieves_as_logged(
+  self,
+  ct: Ct,
+  level: Measured,
+  flow: Measured,
+  residual: Measured,
+) -> Bool {
+  volume = @floor_area.units * level.units
+  ct.units * flow.units * million * million * 10
+    <= residual.units * volume * 60 * @baffling_factor.units
 }
 
 // A trickle's CT stops at `max_ct`, which no table entry can be above.
@@ -62,4 +76,29 @@ pub proof fn worse_water_never_raises_ct(
   require lower_level <= level, 0 < flow <= higher_flow, lower_residual <= residual
 
   claim tank.ct(lower_level, higher_flow, lower_residual) <= tank.ct(level, flow, residual)
+}
+
+pub proof fn rounding_adds_no_ct(
+  tank: Tank,
+  level: Level,
+  flow: Flow,
+  residual: Residual,
+  logged_level: Measured,
+  logged_flow: Measured,
+  logged_residual: Measured,
+) {
+  require measured.excess(logged_level, level) >= 0, measured.excess(logged_residual, residual) >= 0
+  require measured.excess(logged_flow, flow) <= 0, flow > 0
+
+  claim tank.achieves_as_logged(
+    tank.ct(level, flow, residual),
+    logged_level,
+    logged_flow,
+    logged_residual,
+  )
+
+  spec ct = tank.ct(level, flow, residual)
+  prove tank.achieves(ct, level, flow, residual)
+  prove ct.units * logged_flow.units <= ct.units * flow.units * 10
+  prove residual.units * level.units * 100 <= logged_residual.units * logged_level.units
 }
