@@ -18,7 +18,17 @@ pub fn rectangle_area(length: Length, width: Length) -> Area {
   Number.units(length.units * width.units / million)
 }
 
+// π to 20 places, rounded down, times 10²⁰. Only claims use it, so it checks `pi_billionths`.
+const pi_digits: i128 = 314_159_265_358_979_323_846
+
 pub fn circle_area(diameter: Length) -> Area {
+  // The result is never above π × diameter² ÷ 4. It's short of that by less than a billionth, and
+  // its last place.
+  claim result.units * 4 * million * 100_000_000_000_000_000_000
+    <= diameter.units * diameter.units * pi_digits
+  claim (result.units + 1) * 4 * million * 100_000_000_000 * 1_000_000_001
+    > diameter.units * diameter.units * (pi_digits + 1)
+
   square = i128(diameter.units) * diameter.units
   Number.units(Int(square * pi_billionths / (4 * million * 1_000_000_000)))
 }
@@ -57,8 +67,18 @@ pub fn Tank.ct(self, level: Level, flow: Flow, residual: Residual) -> Ct {
   Number.units(Int(min(exposure / (i128(flow.units) * million * million), i128(max_ct.units))))
 }
 
+// Whether `minutes` is volume ÷ flow × factor, with the flow per minute, rounded down.
+pub spec fn Tank.is_contact_time(self, minutes: Number, level: Level, flow: Flow) -> Bool {
+  held = @floor_area.units * level.units * 60 * @baffling_factor.units
+  passing = flow.units * million
+  0 <= minutes <= max_ct
+    and minutes.units * passing <= held
+    and (minutes == max_ct or held < (minutes.units + 1) * passing)
+}
+
 pub fn Tank.contact_minutes(self, level: Level, flow: Flow) -> Number {
   proved require flow > 0
+  claim @is_contact_time(result, level, flow)
 
   @ct(level, flow, residual: 1)
 }

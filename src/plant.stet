@@ -64,6 +64,18 @@ pub fn parse(text: Str) -> Plant {
 }
 
 fn BasinEntry.tank(self) -> Tank {
+  claim if succeeds {
+    result.depth == @depth_m
+      and result.baffling_factor == @baffling_factor
+      and if @diameter_m is some(diameter) {
+        result.floor_area == contact.circle_area(diameter)
+      } else {
+        @length_m is some(length)
+          and @width_m is some(width)
+          and result.floor_area == contact.rectangle_area(length, width)
+      }
+  }
+
   floor_area = match (@length_m, @width_m, @diameter_m) {
     (some(length), some(width), none) => contact.rectangle_area(length, width)
     (none, none, some(diameter)) => contact.circle_area(diameter)
