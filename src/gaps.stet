@@ -15,22 +15,41 @@ spec fn is_real(gap: Gap, basin: Basin, credits: CreditTable) -> Bool {
   }
 }
 
-// A gap runs for as long as its cause stays the same, and is cut off at the period's ends.
-pub fn find(basin: Basin, credits: CreditTable, period: Period) -> List<Gap> {
-  // Every gap is listed with its cause, and nothing else is.
-  claim every moment: Moment {
-    if period.has(moment) and basin.outcome(credits, moment) is :gap(cause) {
-      shows(result, moment, cause)
+// Each comes after those before it, and two only touch if their causes differ. So none is listed
+// twice or split, and their count is right.
+spec fn are_separate(gaps: [Gap]) -> Bool {
+  every j in 0..gaps.size {
+    every i in 0..j {
+      gaps[i].period.until <= gaps[j].period.from
+        and (gaps[i].period.until < gaps[j].period.from or gaps[i].cause != gaps[j].cause)
     }
   }
+}
 
-  claim every gap in result { is_real(gap, basin, credits) }
-  claim every gap in result {
-    period.from <= gap.period.from and gap.period.until <= period.until
-  }
+// Every gap in the period is listed once with its cause, and nothing else is.
+pub spec fn are_exact(gaps: [Gap], basin: Basin, credits: CreditTable, period: Period) -> Bool {
+  are_separate(gaps)
+    and (every gap in gaps { is_real(gap, basin, credits) })
+    and (every gap in gaps {
+      period.from <= gap.period.from and gap.period.until <= period.until
+    })
+    and every moment: Moment {
+      if period.has(moment) and basin.outcome(credits, moment) is :gap(cause) {
+        shows(gaps, moment, cause)
+      }
+    }
+}
+
+// A gap runs for as long as its cause stays the same, and is cut off at the period's ends.
+pub fn find(basin: Basin, credits: CreditTable, period: Period) -> List<Gap> {
+  claim are_exact(result, basin, credits, period)
 
   var gaps = List<Gap>(), now = period.from
   while now < period.until {
+    invariant period.from <= now <= period.until
+    invariant are_separate(gaps)
+    invariant every gap in gaps { is_real(gap, basin, credits) }
+    invariant every gap in gaps { period.from <= gap.period.from and gap.period.until <= now }
     invariant every moment: Moment {
       if period.from <= moment < now and basin.outcome(credits, moment) is :gap(cause) {
         shows(gaps, moment, cause)
