@@ -28,7 +28,53 @@ pub fn period_of(date: time.Date, time_zone: zone.Zone) -> Period? {
   if from < until { Period { from, until } } else { none }
 }
 
+// Whether a basin's part of the report has its own readings and rating at `moment`.
+spec fn BasinDay.shows(self, basin: Basin, credits: CreditTable, moment: Moment) -> Bool {
+  @name == basin.name
+    and @statuses == basin.statuses(moment)
+    and @outcome == basin.outcome(credits, moment)
+    and is_shown_time(@contact_minutes, basin, moment)
+}
+
+// There's a contact time whenever the flow and the level allow one, even during a gap.
+spec fn is_shown_time(shown: Number?, basin: Basin, moment: Moment) -> Bool {
+  statuses = basin.statuses(moment)
+  if statuses.level is :good(level)
+      and statuses.flow is :good(flow)
+      and flow > 0
+      and level <= basin.tank.depth {
+    shown is some(minutes) and basin.tank.is_contact_time(minutes, level, flow)
+  } else {
+    shown is none
+  }
+}
+
 pub fn rate(date: time.Date, period: Period, basins: [Basin], credits: CreditTable) -> Day {
+  claim result.date == date and result.period == period
+
+  // The credit is what the basins earned together at one moment of the day. No moment was worse,
+  // and of those that tie, this is the first.
+  claim period.has(result.worst.at)
+  claim result.worst.credit.units == worst.earned(basins, credits, result.worst.at)
+  claim every moment: Moment {
+    if period.has(moment) {
+      result.worst.credit.units <= worst.earned(basins, credits, moment)
+    }
+  }
+
+  claim every moment: Moment {
+    if period.from <= moment < result.worst.at {
+      result.worst.credit.units < worst.earned(basins, credits, moment)
+    }
+  }
+
+  // Each basin is shown as it was at that moment, with its gaps from the whole day.
+  claim result.basins.size == basins.size
+  claim every at, basin in basins { result.basins[at].shows(basin, credits, result.worst.at) }
+  claim every at, basin in basins {
+    gaps.are_exact(result.basins[at].gaps, basin, credits, period)
+  }
+
   // The basins' credits that are shown add up to the day's.
   claim result.basins.sum(basin => basin.outcome.credit().units) == result.worst.credit.units
 
@@ -48,6 +94,8 @@ pub fn rate(date: time.Date, period: Period, basins: [Basin], credits: CreditTab
 }
 
 fn contact_minutes(basin: Basin, now: Moment) -> Number? {
+  claim is_shown_time(result, basin, now)
+
   statuses = basin.statuses(now)
   if statuses.level is :good(level)
       and statuses.flow is :good(flow)

@@ -8,7 +8,7 @@ import ./quantities { Number }
 pub data Worst { at: Moment, credit: Number }
 
 // What all the basins earn at one and the same moment, in a Number's units.
-spec fn earned(basins: [Basin], credits: CreditTable, moment: Moment) -> Int {
+pub spec fn earned(basins: [Basin], credits: CreditTable, moment: Moment) -> Int {
   basins.sum(basin => basin.outcome(credits, moment).credit().units)
 }
 
