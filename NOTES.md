@@ -18,8 +18,11 @@
 5. The report shows every gap.
 6. A day is reported at its worst moment, however short that moment was.
 7. Credits are only added across basins at one and the same moment.
+8. Each moment belongs to just one day.
 
 ## Other rules
+- If the clocks show midnight twice, the day starts at the first. A date that they skip isn't
+  reported.
 - Of the moments that tie for worst, the first is reported.
 - A gap is cut at midnight and whenever its cause changes. It's counted once for each basin that it
   affects.

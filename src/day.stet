@@ -1,6 +1,5 @@
 // Works out everything that's reported for one of the plant's calendar days.
 import time
-import zone
 import ./basin { Basin, Outcome }
 import ./credit_table { CreditTable }
 import ./gaps { Gap }
@@ -18,14 +17,6 @@ pub data BasinDay {
   contact_minutes: Number?,
   outcome: Outcome,
   gaps: List<Gap>,
-}
-
-// A day runs from one local midnight to the next, which isn't always 24 hours. Returns none for a
-// date that the zone skipped, as Samoa did in 2011.
-pub fn period_of(date: time.Date, time_zone: zone.Zone) -> Period? {
-  from = time_zone.start_of_day(date)
-  until = time_zone.start_of_day(date.plus_days(1) else panic("dates after 9998 are refused"))
-  if from < until { Period { from, until } } else { none }
 }
 
 // Whether a basin's part of the report has its own readings and rating at `moment`.

@@ -3,6 +3,7 @@ import cli
 import io
 import system
 import time
+import ./calendar
 import ./day
 import ./input { BadInput }
 import ./log_cells
@@ -83,9 +84,8 @@ fn run(options: Options) {
   (first, last) = days_to_report(options, gathered, site)
   basins = gathered.into_basins(site)
   io.with_stdout(
-    add => for date in first.through(last) {
-      period = day.period_of(date, site.time_zone) else continue
-      rated = day.rate(date, period, basins, credits)
+    add => for each_day in calendar.days(first, last, site.time_zone) {
+      rated = day.rate(each_day.date, each_day.period, basins, credits)
       add(
         if options.summary {
           report.headline(rated, site.time_zone)
