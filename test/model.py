@@ -3,13 +3,16 @@
 
 The model is written from SPEC.md and README.md. It uses exact fractions, and looks at every quarter
 of an hour, which is enough because all the generated times and age limits are multiples of that.
+It rates each moment twice: rounded as NOTES.md says, which the report has to match, and with nothing
+rounded, which must give the same gaps and never less credit.
 """
 import json
+import math
 import os
 import random
 import re
 import subprocess
-from collections import Counter
+from collections import Counter, namedtuple
 from datetime import datetime, timedelta, timezone
 from fractions import Fraction
 from itertools import groupby
@@ -25,13 +28,20 @@ LABELS = {"flow": "flow", "level": "level", "temperature": "temperature", "ph": 
 RANGES = {"flow": (0, 10**9), "level": (0, 1000), "temperature": (-100, 100), "ph": (0, 14),
           "residual": (0, 100)}
 USUAL = {
-    "flow": ["300", "600", "900", "750.5", "600.00000001"],
-    "level": ["2", "4", "5", "3.99999999"],
+    "flow": ["300", "600", "900", "750.5", "600.00000001", "599.99999999"],
+    "level": ["2", "4", "5", "3.99999999", "4.99999999"],
     "temperature": ["5", "7.5", "10", "15", "10.00000001", "9.99999999"],
     "ph": ["6", "6.5", "7", "8", "7.00000001"],
-    "residual": ["0.5", "1", "1.5", "2", "0.99999999"],
+    "residual": ["0.5", "1", "1.5", "2", "0.99999999", "1.00000001"],
 }
-ODD = ["", "Bad", "-9999", "0", "0.0", "5.5", "15.00000001"]
+ODD = ["", "Bad", "-9999", "0", "0.0", "5.5", "15.00000001", "5.0000009", "100.0000009", "-0.0000001"]
+SHAPES = [{"length_m": 20, "width_m": 10}, {"length_m": 30, "width_m": 10},
+          {"diameter_m": 16}, {"diameter_m": 19.999999}]
+LAST_PLACE = Fraction(1, 10**6)
+PI = Fraction("3.14159265358979323846")
+ROUNDED_PI = Fraction("3.141592653")
+
+Rating = namedtuple("Rating", "readings minutes ct credit cause")
 
 
 def local(step):
@@ -82,39 +92,81 @@ def table_credit(table, temperature, ph, ct):
     return min(credits)
 
 
-def rate(plant, basin, table, logs, step):
-    """Returns the credit, and the cause of the gap if there is one."""
-    now = {quantity: sensor_value(logs[name], quantity, plant["stale_after_seconds"][quantity], step)
-           for quantity, name in basin["sensors"].items()}
+def round_down(number, place=LAST_PLACE):
+    return math.floor(number / place) * place
+
+
+def round_reading(value, quantity, depth):
+    down, up = round_down(value), -round_down(-value)
+    if quantity in ("temperature", "ph"):
+        return down if down / LAST_PLACE % 2 == 1 else up
+    return up if quantity == "flow" or (quantity == "level" and value > depth) else down
+
+
+def floor_area(basin, pi):
+    if "diameter_m" in basin:
+        return pi * (Fraction(str(basin["diameter_m"])) / 2) ** 2
+    return Fraction(str(basin["length_m"])) * basin["width_m"]
+
+
+def rate(basin, area, table, now):
     faults = [f"{LABELS[quantity]} {now[quantity]}" for quantity in LABELS
               if isinstance(now[quantity], str)]
+    flow, level, minutes = now["flow"], now["level"], None
+    if not isinstance(flow, str) and not isinstance(level, str) and flow > 0 and level <= basin["depth_m"]:
+        minutes = area * level / flow * 60 * Fraction(str(basin["baffling_factor"]))
+
+    unrated = Rating(now, minutes, ct=None, credit=0, cause=None)
     if faults:
-        return 0, ", ".join(faults)
-    if now["flow"] == 0:
-        return 0, "no flow"
-    if now["level"] > basin["depth_m"]:
-        return 0, "level above the basin's depth"
-    volume = basin["length_m"] * basin["width_m"] * now["level"]
-    minutes = volume / now["flow"] * 60 * Fraction(str(basin["baffling_factor"]))
-    credit = table_credit(table, now["temperature"], now["ph"], now["residual"] * minutes)
-    return (0, "temperature or pH outside the table") if credit is None else (credit, None)
+        return unrated._replace(cause=", ".join(faults))
+    if flow == 0:
+        return unrated._replace(cause="no flow")
+    if level > basin["depth_m"]:
+        return unrated._replace(cause="level above the basin's depth")
+    ct = now["residual"] * minutes
+    credit = table_credit(table, now["temperature"], now["ph"], ct)
+    if credit is None:
+        return unrated._replace(cause="temperature or pH outside the table")
+    return unrated._replace(ct=ct, credit=credit)
+
+
+def rate_both_ways(plant, basin, table, logs, step):
+    """Returns the rounded rating, having checked that it's no better than the exact one."""
+    logged = {quantity: sensor_value(logs[name], quantity, plant["stale_after_seconds"][quantity], step)
+              for quantity, name in basin["sensors"].items()}
+    used = {quantity: value if isinstance(value, str) else round_reading(value, quantity, basin["depth_m"])
+            for quantity, value in logged.items()}
+    exact = rate(basin, floor_area(basin, PI), table, logged)
+    rounded = rate(basin, round_down(floor_area(basin, ROUNDED_PI)), table, used)
+    assert rounded.cause == exact.cause and rounded.credit <= exact.credit, (rounded, exact)
+    assert (rounded.minutes or 0) <= (exact.minutes or 0) and (rounded.ct or 0) <= (exact.ct or 0)
+    return rounded
+
+
+def basin_cells(rating):
+    worked_out = ["-" if number is None else round_down(number, Fraction(1, 100))
+                  for number in (rating.minutes, rating.ct)]
+    return *(rating.readings[quantity] for quantity in LABELS), *worked_out, rating.credit
 
 
 def expected_report(plant, table, logs):
     lines = []
     for date, steps in DAYS.items():
-        rated = {basin["name"]: {step: rate(plant, basin, table, logs, step) for step in steps}
+        rated = {basin["name"]: {step: rate_both_ways(plant, basin, table, logs, step) for step in steps}
                  for basin in plant["basins"]}
-        total, worst = min((sum(each[step][0] for each in rated.values()), step) for step in steps)
-        lines.append(("day", date, total, clock(worst)))
-        lines += [("basin", name, each[worst][0]) for name, each in rated.items()]
+        total, worst = min((sum(each[step].credit for each in rated.values()), step) for step in steps)
+        gaps = []
         for name, each in rated.items():
-            for cause, run in groupby(steps, lambda step: each[step][1]):
+            for cause, run in groupby(steps, lambda step: each[step].cause):
                 run = list(run)
                 until = "end of day" if run[-1] == steps[-1] else clock(run[-1] + 1)
                 length = f"{len(run) // 4}:{len(run) % 4 * 15:02}:00"
                 if cause:
-                    lines.append(("gap", name, clock(run[0]), until, length, cause))
+                    gaps.append(("gap", name, clock(run[0]), until, length, cause))
+        gap_count = {0: "no gaps", 1: "1 gap"}.get(len(gaps), f"{len(gaps)} gaps")
+        lines.append(("day", date, total, clock(worst), gap_count))
+        lines += [("basin", name, *basin_cells(each[worst])) for name, each in rated.items()]
+        lines += gaps
     return lines
 
 
@@ -122,12 +174,13 @@ def read_report(text):
     lines = []
     for line in text.splitlines():
         cells = re.split(r"\s{2,}", line.strip())
-        if headline := re.fullmatch(r"(\S+)  credit (\S+), worst at (\S+ \w+), .*", line):
-            lines.append(("day", headline[1], Fraction(headline[2]), headline[3]))
+        if headline := re.fullmatch(r"(\S+)  credit (\S+), worst at (\S+ \S+), (.*)", line):
+            lines.append(("day", headline[1], Fraction(headline[2]), headline[3], headline[4]))
         elif cells[0] in ("", "basin", "gap in"):
             continue
         elif len(cells) == 9:
-            lines.append(("basin", cells[0], Fraction(cells[-1])))
+            lines.append(("basin", cells[0], *(Fraction(cell) if cell[-1].isdigit() else cell
+                                               for cell in cells[1:])))
         else:
             lines.append(("gap", *cells))
     return lines
@@ -135,7 +188,7 @@ def read_report(text):
 
 def random_case(rng):
     basins = [{
-        "name": f"basin {number}", "length_m": rng.choice([20, 30]), "width_m": 10, "depth_m": 5,
+        "name": f"basin {number}", "depth_m": rng.choice([5, 5, 8]), **rng.choice(SHAPES),
         "baffling_factor": rng.choice([0.3, 0.5, 1]),
         "sensors": {quantity: f"{quantity}-{rng.randrange(2)}" for quantity in LABELS},
     } for number in range(rng.randint(1, 3))]
@@ -158,7 +211,7 @@ def random_case(rng):
                 text = rng.choice(ODD if rng.random() < odd_share else USUAL[quantity])
                 readings.append((step, text))
                 if rng.random() < odd_share:
-                    readings.append((step, rng.choice([text, "1"])))
+                    readings.append((step, rng.choice([text, "1", "2.0000009"])))
                 step += rng.randint(1, 24)
             logs[name] = readings
     return plant, table, logs
@@ -189,8 +242,12 @@ for seed in range(200):
     expected, actual = expected_report(*case), read_report(run_program(rng, *case))
     assert actual == expected, f"seed {seed}: expected {expected}, but got {actual}"
     seen["days with credit"] += sum(line[0] == "day" and line[2] > 0 for line in expected)
+    round_basins = {basin["name"] for basin in case[0]["basins"] if "diameter_m" in basin}
+    seen["round basins with credit"] += sum(line[0] == "basin" and line[1] in round_basins and line[-1] > 0
+                                            for line in expected)
     seen.update(word for line in expected if line[0] == "gap" for word in re.findall(r"\w+", line[-1]))
 
 # The cases would show little if every day earned nothing, or if a kind of gap never came up.
-for kind in ["days with credit", "missing", "stale", "invalid", "conflicting", "no", "depth", "table"]:
+for kind in ["days with credit", "round basins with credit", "missing", "stale", "invalid", "conflicting",
+             "no", "depth", "table"]:
     assert seen[kind] >= 20, f"only {seen[kind]} of {kind}"
