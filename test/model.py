@@ -12,16 +12,24 @@ import os
 import random
 import re
 import subprocess
-from collections import Counter, namedtuple
+from collections import Counter, defaultdict, namedtuple
 from datetime import datetime, timedelta, timezone
 from fractions import Fraction
 from itertools import groupby
 
 STEP = timedelta(minutes=15)
-# Chicago's clocks went back on the second of these days, so it has 25 hours.
-START = datetime(2026, 10, 31, 5, tzinfo=timezone.utc)
-DAYS = {"2026-10-31": range(0, 96), "2026-11-01": range(96, 196)}
-CLOCK_CHANGE = 104
+# A zone's clocks change at step 0, which is `change` in UTC, from one offset in hours and its name
+# to another. The logs run from a day before that to a day after.
+ClockChange = namedtuple("ClockChange", "time_zone change before after")
+CLOCK_CHANGES = [
+    ClockChange("America/Chicago", "2026-11-01 07:00", (-5, "CDT"), (-6, "CST")),
+    ClockChange("America/Chicago", "2026-03-08 08:00", (-6, "CST"), (-5, "CDT")),
+    ClockChange("America/Havana", "2025-11-02 05:00", (-4, "CDT"), (-5, "CST")),  # repeats midnight
+    ClockChange("America/Havana", "2025-03-09 05:00", (-5, "CST"), (-4, "CDT")),  # skips midnight
+    ClockChange("Australia/Lord_Howe", "2025-04-05 15:00", (11, "+11"), (10.5, "+1030")),
+    ClockChange("Pacific/Apia", "2011-12-30 10:00", (-10, "-10"), (14, "+14")),  # skips a date
+]
+ALL_STEPS = range(-300, 300)
 
 LABELS = {"flow": "flow", "level": "level", "temperature": "temperature", "ph": "pH",
           "residual": "residual"}
@@ -44,14 +52,39 @@ ROUNDED_PI = Fraction("3.141592653")
 Rating = namedtuple("Rating", "readings minutes ct credit cause")
 
 
-def local(step):
-    zone = timezone(timedelta(hours=-5), "CDT") if step < CLOCK_CHANGE else timezone(
-        timedelta(hours=-6), "CST")
-    return (START + step * STEP).astimezone(zone)
+class Calendar:
+    def __init__(self, clock_change):
+        change = datetime.fromisoformat(clock_change.change).replace(tzinfo=timezone.utc)
+        self.time_zone = clock_change.time_zone
+        self.local, self.days, self.steps_showing = {}, defaultdict(list), defaultdict(list)
+        for step in ALL_STEPS:
+            hours, name = clock_change.before if step < 0 else clock_change.after
+            self.local[step] = (change + step * STEP).astimezone(timezone(timedelta(hours=hours), name))
+            self.days[self.date(step)].append(step)
+            self.steps_showing[self.wall_time(step)].append(step)
+
+    def date(self, step):
+        return self.local[step].strftime("%Y-%m-%d")
+
+    def clock(self, step):
+        return self.local[step].strftime("%H:%M:%S %Z")
+
+    def wall_time(self, step):
+        return self.local[step].strftime("%Y-%m-%d %H:%M")
+
+    def write(self, step, style):
+        return {"wall": self.wall_time(step), "offset": self.local[step].isoformat(),
+                "utc": self.local[step].astimezone(timezone.utc).isoformat()}[style]
 
 
-def clock(step):
-    return local(step).strftime("%H:%M:%S %Z")
+def read_log(calendar, lines):
+    """Returns pairs of a step and a number, or the name of a fault."""
+    readings = []
+    for step, style, text in lines:
+        steps = calendar.steps_showing[calendar.wall_time(step)] if style == "wall" else [step]
+        value = "missing" if text == "" else "invalid" if text == "Bad" else Fraction(text)
+        readings += [(at, "ambiguous" if len(steps) > 1 else value) for at in steps]
+    return readings
 
 
 def sensor_value(readings, quantity, stale_after, step):
@@ -59,8 +92,7 @@ def sensor_value(readings, quantity, stale_after, step):
     latest = max((at for at, _ in readings if at <= step), default=None)
     if latest is None:
         return "missing"
-    values = {"missing" if text == "" else "invalid" if text == "Bad" else Fraction(text)
-              for at, text in readings if at == latest}
+    values = {value for at, value in readings if at == latest}
     if len(values) > 1:
         return "conflicting"
     value = values.pop()
@@ -149,9 +181,14 @@ def basin_cells(rating):
     return *(rating.readings[quantity] for quantity in LABELS), *worked_out, rating.credit
 
 
-def expected_report(plant, table, logs):
-    lines = []
-    for date, steps in DAYS.items():
+def expected_report(calendar, plant, table, written, dates):
+    logs = {name: read_log(calendar, lines) for name, lines in written.items()}
+    logged_dates = [calendar.date(at) for readings in logs.values() for at, _ in readings]
+    first, last = dates or (min(logged_dates), max(logged_dates))
+    clock, lines = calendar.clock, []
+    for date, steps in calendar.days.items():
+        if not first <= date <= last:
+            continue
         rated = {basin["name"]: {step: rate_both_ways(plant, basin, table, logs, step) for step in steps}
                  for basin in plant["basins"]}
         total, worst = min((sum(each[step].credit for each in rated.values()), step) for step in steps)
@@ -187,12 +224,13 @@ def read_report(text):
 
 
 def random_case(rng):
+    calendar = rng.choice(CALENDARS)
     basins = [{
         "name": f"basin {number}", "depth_m": rng.choice([5, 5, 8]), **rng.choice(SHAPES),
         "baffling_factor": rng.choice([0.3, 0.5, 1]),
         "sensors": {quantity: f"{quantity}-{rng.randrange(2)}" for quantity in LABELS},
     } for number in range(rng.randint(1, 3))]
-    plant = {"time_zone": "America/Chicago", "basins": basins,
+    plant = {"time_zone": calendar.time_zone, "basins": basins,
              "stale_after_seconds": {quantity: STEP.seconds * rng.randint(22, 40) for quantity in LABELS}}
 
     # The columns are unrelated, so any corner may be the least favorable.
@@ -203,23 +241,25 @@ def random_case(rng):
     rng.shuffle(table)
 
     odd_share = rng.choice([0, 0, 0.03, 0.2])
+    styles = rng.choice([["wall"], ["offset", "utc"], ["wall", "offset", "utc"]])
     logs = {}
     for basin in basins:
         for quantity, name in basin["sensors"].items():
-            readings, step = [], rng.randint(-20, 1)
-            while step < 200:
+            readings, step = [], rng.randint(-130, -103)
+            while step < 100:
                 text = rng.choice(ODD if rng.random() < odd_share else USUAL[quantity])
-                readings.append((step, text))
+                readings.append((step, rng.choice(styles), text))
                 if rng.random() < odd_share:
-                    readings.append((step, rng.choice([text, "1", "2.0000009"])))
+                    readings.append((step, rng.choice(styles), rng.choice([text, "1", "2.0000009"])))
                 step += rng.randint(1, 24)
             logs[name] = readings
-    return plant, table, logs
+    dates = rng.choice([None, (calendar.date(-60), calendar.date(60))])
+    return calendar, plant, table, logs, dates
 
 
-def run_program(rng, plant, table, logs):
-    rows = [f"{rng.choice([local(step), START + step * STEP]).isoformat()},{name},{text}"
-            for name, readings in logs.items() for step, text in readings]
+def run_program(rng, calendar, plant, table, logs, dates):
+    rows = [f"{calendar.write(step, style)},{name},{text}"
+            for name, readings in logs.items() for step, style, text in readings]
     rng.shuffle(rows)
     files = {
         "plant.json": [json.dumps(plant)],
@@ -231,10 +271,13 @@ def run_program(rng, plant, table, logs):
     for name, lines in files.items():
         with open(name, "w") as file:
             file.write("\n".join(lines) + "\n")
-    arguments = "--plant plant.json --table table.csv --from 2026-10-31 --to 2026-11-01 a.csv b.csv"
+    arguments = "--plant plant.json --table table.csv a.csv b.csv"
+    if dates:
+        arguments += f" --from {dates[0]} --to {dates[1]}"
     return subprocess.check_output([os.environ["PROGRAM"], *arguments.split()], encoding="utf-8")
 
 
+CALENDARS = [Calendar(clock_change) for clock_change in CLOCK_CHANGES]
 seen = Counter()
 for seed in range(200):
     rng = random.Random(seed)
@@ -242,12 +285,13 @@ for seed in range(200):
     expected, actual = expected_report(*case), read_report(run_program(rng, *case))
     assert actual == expected, f"seed {seed}: expected {expected}, but got {actual}"
     seen["days with credit"] += sum(line[0] == "day" and line[2] > 0 for line in expected)
-    round_basins = {basin["name"] for basin in case[0]["basins"] if "diameter_m" in basin}
+    round_basins = {basin["name"] for basin in case[1]["basins"] if "diameter_m" in basin}
     seen["round basins with credit"] += sum(line[0] == "basin" and line[1] in round_basins and line[-1] > 0
                                             for line in expected)
+    seen[case[0].time_zone] += 1
     seen.update(word for line in expected if line[0] == "gap" for word in re.findall(r"\w+", line[-1]))
 
 # The cases would show little if every day earned nothing, or if a kind of gap never came up.
 for kind in ["days with credit", "round basins with credit", "missing", "stale", "invalid", "conflicting",
-             "no", "depth", "table"]:
+             "ambiguous", "no", "depth", "table", *(each.time_zone for each in CALENDARS)]:
     assert seen[kind] >= 20, f"only {seen[kind]} of {kind}"
