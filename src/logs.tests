@@ -57,3 +57,16 @@ test "a reading with a bad time is refused" {
     message: `line 2: time "2026-03-08 02:30" was skipped when the clocks went forward`,
   }
 }
+
+test "a line with a cell too many or too few is refused, as where a number has a comma" {
+  line = each("2027-01-05 03:00,FT-1,1,200", "2027-01-05 03:00,FT-1")
+  expect logs_of(["time,sensor,value\n{line}\n"]) fails BadInput {
+    message: "line 2: a row has a different number of cells than the header",
+  }
+}
+
+test "a log with another column is refused" {
+  expect logs_of(["time,sensor,value,quality\n2027-01-05 03:00,FT-1,600,bad\n"]) fails BadInput {
+    message: "the first line must name just these columns: time,sensor,value",
+  }
+}

@@ -55,6 +55,16 @@ test "the days can be chosen, and one with no readings is reported as a gap" wit
   })
 }
 
+test "a reading whose offset puts it just outside the years 1 to 9998 is still reported"
+    with scenarios {
+  with_example(() => {
+    write_file("first.csv", "time,sensor,value\n0001-01-01 00:00+14:00,FT-1,600\n")
+    write_file("last.csv", "time,sensor,value\n9998-12-31 23:59-12:00,FT-1,600\n")
+    expect summary("first.csv") == "0000-12-31  credit 0, worst at 00:00:00 LMT, 6 gaps\n"
+    expect summary("last.csv") == "9999-01-01  credit 0, worst at 00:00:00 CST, 6 gaps\n"
+  })
+}
+
 test "a second log that contradicts the first can't raise the credit" with scenarios {
   with_example(() => {
     // The contact tank earns nothing from 07:50, and the clearwell drops to 1 when flow rises at

@@ -22,6 +22,16 @@ test "a factor that would lengthen the contact time is refused" {
   expect problem("0.5", "1") == "none"
 }
 
+test "a dimension is refused if it's out of range, would need rounding or is given twice" {
+  field = each(`"length_m": 20`, `"width_m": 10`, `"depth_m": 5`, `"diameter_m": 20`)
+  (name, _) = field.cut(':')
+  expect problem(field, "{name}: {each("0.000001", "1000")}") == "none"
+  expect problem(field, "{name}: {each("0", "1000.000001")}")
+    .ends_with("must be more than 0 and at most 1000")
+  expect problem(field, "{name}: 4.9999999").ends_with("must have at most 6 digits after the point")
+  expect problem(field, "{field}, {name}: 900").ends_with("appears twice")
+}
+
 test "other mistakes are described" {
   expect problem("America/Chicago", "Central")
     == `"Central" isn't a time zone, such as America/Chicago`

@@ -40,3 +40,9 @@ test "the status changes at each reading and when one goes stale" {
 test "a sensor with no readings is always missing" {
   expect series_of([]).status(minute(0)) == :bad(:missing)
 }
+
+test "the longest age limit doesn't overflow" {
+  series =
+    Series([Reading { at: minute(0), status: :good(1) }], Duration.from_seconds(Int.max_value()))
+  expect series.next_change(minute(0), limit: minute(1_000_000_000)) == minute(1_000_000_000)
+}
