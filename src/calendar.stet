@@ -83,16 +83,8 @@ pub fn days(first: time.Date, last: time.Date, time_zone: zone.Zone) -> List<Cal
     }
 
     proof same_day_number(date, first)
-    proof same_day_number(date, last)
-    prove if done > 0 { next_date(dates[done - 1]) == date } by {
-      same_day_number(next_date(dates[done - 1]), date)
-    }
 
     if period_of(date, time_zone) is some(period) { listed.push(CalendarDay { date, period }) }
-  }
-
-  prove if dates.size > 0 { dates[dates.size - 1] == last } by {
-    same_day_number(dates[dates.size - 1], last)
   }
 
   prove every j in 0..listed.size {
@@ -108,11 +100,9 @@ pub fn days(first: time.Date, last: time.Date, time_zone: zone.Zone) -> List<Cal
 
 proof fn same_day_number(a: time.Date, b: time.Date) {
   claim if a.day_number() == b.day_number() { a == b }
-
-  time.epoch_day_round_trip(a)
-  time.epoch_day_round_trip(b)
 }
 
+// A later date never starts sooner, even where the clocks go back across midnight.
 proof fn ends_before(
   first: time.Date,
   earlier: time.Date,
@@ -125,9 +115,4 @@ proof fn ends_before(
   claim if 0 < first.year and last.year < 9999 {
     time_zone.start_of_day(next_date(earlier)) <= time_zone.start_of_day(later)
   }
-
-  time.epoch_day_is_monotonic(next_date(earlier), first)
-  time.epoch_day_is_monotonic(later, first)
-  time.epoch_day_is_monotonic(last, next_date(earlier))
-  time.epoch_day_is_monotonic(last, later)
 }

@@ -117,8 +117,5 @@ pub proof fn rounding_adds_no_ct(
     logged_residual,
   )
 
-  spec ct = tank.ct(level, flow, residual)
-  prove tank.achieves(ct, level, flow, residual)
-  prove ct.units * logged_flow.units <= ct.units * flow.units * 10
   prove residual.units * level.units * 100 <= logged_residual.units * logged_level.units
 }

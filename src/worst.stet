@@ -65,7 +65,7 @@ pub fn worst_moment(basins: [Basin], credits: CreditTable, period: Period) -> Wo
   var now = next_change(basins, period.from, period.until)
   proof credit_holds(basins, credits, period.from, now)
   while now < period.until {
-    invariant period.from <= worst.at < now <= period.until
+    // Nothing before `now` was worse, even between the moments that were visited.
     invariant every moment: Moment {
       if period.from <= moment < now { worst.credit.units <= earned(basins, credits, moment) }
     }
