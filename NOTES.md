@@ -28,7 +28,8 @@
   affects.
 - If a gap has several causes, it gets the first of these: every sensor that's at fault, no flow, a
   level above the depth, and a temperature or pH outside the table.
-- Only a number goes stale, even an impossible one. Any other fault lasts until the next reading.
+- Only a number goes stale, even an impossible one such as -9999. Any other fault lasts until the
+  next reading.
 - A reading is invalid outside these ranges: flow 0 to 1,000,000,000 m³/h, level 0 to 1000 m,
   temperature -100 to 100 °C, pH 0 to 14 and residual 0 to 100 mg/L.
 - A reading with over six decimal places is rounded so that it can't earn more. It's never rounded
@@ -41,6 +42,7 @@
 - A table or a log with any other column is refused, since that column could be a reason to give less
   credit. So is a plant with an unknown field, two basins of one name or a sensor that measures two
   things.
+- A logged date with no time of day means midnight at its start.
 - A line of a log that's malformed, or whose time can't be read, was skipped by a clock change or is
   outside the years 1 to 9998, stops the run before anything is reported.
 - A reading that's repeated exactly counts once. So do two long ones for the same instant that only

@@ -73,19 +73,38 @@ seconds if no two sensors share a timestamp.
 
 ## What's proved, and what's tested
 Proved, for any table, basins and readings once they've been read from the files:
-- A credit is that of the least favorable neighboring entry, or 0 if the CT is below all the entries
-  of a neighboring temperature and pH. A temperature or pH outside the table gets none.
-- Given the floor area, a CT reaches just the entries that the exact formula's does. More flow, a
-  lower level or less residual never raises it.
-- Putting a sensor's readings in order loses none and makes none up, except that those which
-  disagree about one instant become a conflict.
-- A basin earns nothing while any of its sensors is missing or stale. With five good readings, some
-  flow and a level within its depth, it earns what the table gives for the latest readings.
-- A period's credit is what the basins earned together at one moment in it, and no moment was worse.
-- A basin's list of gaps covers every moment at which it had one, with the cause, and no other.
+- **The table.** A credit is that of the least favorable neighboring entry, or 0 if the CT is below
+  all the entries of a neighboring temperature and pH. A temperature or pH outside the table gets
+  none, and less CT never earns more.
+- **Contact time.** A floor area, rectangular or round, is never above the true one. Given that area
+  and the rounded readings, contact time is the formula's rounded down, and a CT reaches just the
+  entries that the exact formula's does. More flow, a lower level or less residual never raises it.
+- **Long readings.** A basin's CT is never more than its unrounded readings give. Rounding never
+  brings a reading into its range or a level down to the depth, and never moves a temperature or pH
+  onto, off or past a table entry.
+- **Sensors.** Putting a sensor's readings in order loses none and makes none up, except that those
+  which disagree about one instant become a conflict. A sensor is missing before its first reading,
+  stale once its latest number reaches the age limit, and otherwise has its latest reading. A fresh
+  number is invalid just when it's outside its range.
+- **A basin.** It earns nothing while any of its sensors is missing, stale or otherwise at fault, and
+  the gap names just those sensors. With five good readings, it earns what the table gives for
+  their CT, or else has a gap with the right cause: no flow, too high a level, or outside the table.
+- **A day.** Its credit is what the basins earned together at one moment in it, no moment was worse,
+  and no earlier one was as bad. Each basin's readings, contact time, CT and credit are those of
+  that moment. Its gaps are listed for the whole day, with their causes, once each and in order,
+  and nothing else is listed.
+- **The calendar.** In the years 1 to 9998, each moment from the first day to the last belongs to
+  just one day. Before 9998, a day is also proved to run from when the clocks first show its date
+  until they first show a later one. Both take the built-in time zone rules as given.
 
-Only tested: reading the files, rounding readings that have over six decimal places, a round basin's
-area, the ranges of possible readings, where days begin and end, which kind of fault a sensor is
-said to have, and putting the report together and printing it. The tests compare the built program's
-daily credits and gaps with an independent model's on 200 random plants, and run it on a year of
-readings.
+The proofs start after the files are read, and stop before anything is printed. Only tested:
+- reading the files, which includes placing a local time, calling it ambiguous, calling a cell blank
+  or not a number, and keeping a long reading as halfway between the six-place numbers around it
+- that a good file is accepted and a bad one refused
+- giving each basin its own sensors' readings and age limits
+- choosing the first and last day, and that the command reports each day between them
+- the report's text, which includes rounding to two places, and the exit codes
+
+test/model.py compares every figure and gap that the built program prints with an independent
+model's, on 200 random plants. They have round and rectangular basins, times with and without an
+offset, and six kinds of clock change. test/year.py runs it on a year of readings.

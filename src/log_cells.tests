@@ -14,6 +14,10 @@ test "a time is local unless it has an offset" {
     == :exact(utc("2027-01-05T20:30:00Z"))
 }
 
+test "a date alone means its first moment" {
+  expect in_chicago("2027-01-05") == :exact(utc("2027-01-05T06:00:00Z"))
+}
+
 test "a time that can't be placed isn't guessed" {
   expect in_chicago("2026-11-01 01:30")
     == :either(utc("2026-11-01T06:30:00Z"), utc("2026-11-01T07:30:00Z"))
