@@ -117,6 +117,23 @@ test "a mistake in a file is named, and no report is printed" with scenarios {
   })
 }
 
+test "a low reading can't be lost between two stray quotes" with scenarios {
+  with_example(() => {
+    write_file(
+      "ditto.csv",
+      [
+        "time,sensor,value",
+        `2027-01-04 09:00,turbidity,"`,
+        "2027-01-04 09:01,CL-1,0",
+        `2027-01-04 10:00,turbidity,"`,
+        "",
+      ].join("\n"),
+    )
+    expect run_command("{settings} --summary {example_logs} ditto.csv")
+      == refusal("ditto.csv: line 2: a quote isn't closed")
+  })
+}
+
 test "a wrong command line is refused" with scenarios {
   with_example(() => {
     for (arguments, message) in [
