@@ -42,6 +42,7 @@
 - A table or a log with any other column is refused, since that column could be a reason to give less
   credit. So is a plant with an unknown field, two basins of one name or a sensor that measures two
   things.
+- A row of a table or a log is one line, so a quote that isn't closed on its own line is refused.
 - A logged date with no time of day means midnight at its start.
 - A line of a log that's malformed, or whose time can't be read, was skipped by a clock change or is
   outside the years 1 to 9998, stops the run before anything is reported.

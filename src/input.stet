@@ -15,20 +15,22 @@ pub fn Rows.new(columns: [Str]) -> Rows {
   Rows { reader, columns: columns.map(name => Text(name)) }
 }
 
-// Returns true if the line completed a row.
+// Returns true if the line is a row, and not blank or the header.
 pub fn Rows.add_line(edit self, line: [u8]) -> Bool {
   had_header = not @reader.names.is_empty()
   outcome = @reader.add_line(line)
   @check_syntax(outcome)
+
+  // A row ends with its line, or else a stray quote would hide the lines after it in one cell.
+  ending = @reader.end()
+  @check_syntax(ending)
+
   if not had_header and not @reader.names.is_empty() { @check_header() }
   outcome is :row
 }
 
-pub fn Rows.finish(edit self) {
-  outcome = @reader.end()
-  @check_syntax(outcome)
-  @check_header()
-}
+// Refuses a file that had no lines.
+pub fn Rows.finish(self) { @check_header() }
 
 fn Rows.check_syntax(self, outcome: csv.LineResult) {
   if outcome is :invalid(kind) {
