@@ -134,6 +134,17 @@ test "a low reading can't be lost between two stray quotes" with scenarios {
   })
 }
 
+test "a log whose last line has no line break is pointed out" with scenarios {
+  with_example(() => {
+    // A flow of 2400 would have brought the day's credit down to 0.
+    write_file("cut.csv", "time,sensor,value\n2027-01-04 22:00,FT-1,24")
+    expect run_command("{settings} {example_logs} cut.csv") == CommandResult {
+      stdout: example_report,
+      stderr: "contact-credit: cut.csv: line 2 has no line break, so it may have been cut short\n",
+    }
+  })
+}
+
 test "a wrong command line is refused" with scenarios {
   with_example(() => {
     for (arguments, message) in [
