@@ -145,6 +145,26 @@ test "a log whose last line has no line break is pointed out" with scenarios {
   })
 }
 
+test "a log is questioned if it's cut anywhere but at the end of a line" with scenarios {
+  whole = each(
+    "time,sensor,value\n2027-01-04 22:00,FT-1,2400\n",
+    "\u{feff}value,sensor,time\r\n7.9,PH-1,2027-01-04 22:30Z\r\n",
+    "time,value,sensor\n2027-01-04 22:00,\"0\",CL-1\n",
+  )
+  with_example(() => {
+    for size in 0..=whole.size {
+      kept = whole.bytes[..size]
+      write_file("cut.csv", kept)
+      printed = run_command("{settings} --summary cut.csv {example_logs}")
+      if kept.ends_with("\n") {
+        expect printed.exit_code == 0 and printed.stderr == ""
+      } else {
+        expect printed.stderr.starts_with("contact-credit: cut.csv: ")
+      }
+    }
+  })
+}
+
 test "a wrong command line is refused" with scenarios {
   with_example(() => {
     for (arguments, message) in [
