@@ -46,6 +46,8 @@ CTs. If your published table also varies by residual, copy the part that demands
 **The logs** are CSV with the columns `time,sensor,value`, in any number of files and in any order.
 A time such as `2027-01-04 08:00` is local, unless it ends with `Z` or an offset such as `-06:00`.
 Flow is in m³/h, level in m above the floor, temperature in °C and residual in mg/L.
+If a log's last line has no line break, it's used as it stands, with a warning on standard error.
+Check that line: a flow of 2400 that was cut short reads as 24, and earns too much.
 
 ## How the credit is worked out
 1. Each reading holds from its own time until that sensor's next one, or until it goes stale. So

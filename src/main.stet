@@ -1,6 +1,7 @@
 // The command: reads the operator's files, and prints the report a day at a time.
 import cli
 import io
+import streams
 import system
 import time
 import ./calendar
@@ -34,6 +35,8 @@ Options is cli.Cli {
 // Each case holds the message for the user.
 type Failure = bad_input(Text) | output_lost(Text)
 
+fn warn(message: Str) { Log.line("contact-credit: {system.unquoted_line(message)}") }
+
 // Runs `read`, and names the file in any failure.
 fn reading<T: Owned>(file: cli.File, read: fn(Path) -> T fails BadInput | io.Error) -> T {
   read(file.path()) catch e {
@@ -44,12 +47,28 @@ fn reading<T: Owned>(file: cli.File, read: fn(Path) -> T fails BadInput | io.Err
   }
 }
 
+// Passes on each line with its ending, which `io.Reader.each_line` would drop.
+fn each_line<E>(path: Path, handle: fn([u8]) fails E) {
+  var source = io.reader(path), lines = streams.LineReader.new(system.no_limit)
+  while lines.next(() => source.next()) catch streams.LineTooLong(_) { panic("there's no limit") } {
+    handle(lines.line_with_ending())
+  }
+}
+
 fn read_logs(files: [cli.File], site: Plant) -> Logs {
   var gathered = Logs()
   for file in files {
     reading(file, path => {
       var rows = logs.new_rows()
-      io.reader(path).each_line(line => if rows.add_line(line) { gathered.add_row(rows, site) })
+      each_line(path, line => {
+        if rows.add_line(line) { gathered.add_row(rows, site) }
+
+        // CSV allows this, but it's also the only sign that a flow of 24 was going to be 2400.
+        if not line.ends_with("\n") {
+          warn("{file.text()}: the last line has no line break, so it may have been cut short")
+        }
+      })
+
       rows.finish()
     })
   }
@@ -78,7 +97,7 @@ fn run(options: Options) {
   // One of these may be a misspelling.
   if not gathered.ignored_sensors.is_empty() {
     names = gathered.ignored_sensors.map(name => "\"{name}\"").join(", ")
-    Log.line("contact-credit: ignored sensors that no basin names: {system.unquoted_line(names)}")
+    warn("ignored sensors that no basin names: {names}")
   }
 
   (first, last) = days_to_report(options, gathered, site)

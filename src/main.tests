@@ -140,7 +140,7 @@ test "a log whose last line has no line break is pointed out" with scenarios {
     write_file("cut.csv", "time,sensor,value\n2027-01-04 22:00,FT-1,24")
     expect run_command("{settings} {example_logs} cut.csv") == CommandResult {
       stdout: example_report,
-      stderr: "contact-credit: cut.csv: line 2 has no line break, so it may have been cut short\n",
+      stderr: "contact-credit: cut.csv: the last line has no line break, so it may have been cut short\n",
     }
   })
 }
