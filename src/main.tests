@@ -165,6 +165,15 @@ test "a log is questioned if it's cut anywhere but at the end of a line" with sc
   })
 }
 
+test "a span of hours isn't taken for a time with an offset" with scenarios {
+  with_example(() => {
+    write_file("hourly.csv", "time,sensor,value\n2027-01-04 20:00-21:00,CL-1,0\n")
+    expect run_command("{settings} --summary {example_logs} hourly.csv") == refusal(
+      `hourly.csv: line 2: time "2027-01-04 20:00-21:00" must have an offset from -12:00 to +14:00, or none`
+    )
+  })
+}
+
 test "a wrong command line is refused" with scenarios {
   with_example(() => {
     for (arguments, message) in [
