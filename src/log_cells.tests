@@ -27,6 +27,22 @@ test "a time that can't be placed isn't guessed" {
   expect in_chicago(each("0000-01-01 00:00", "9999-12-31 23:59")) fails :out_of_range
 }
 
+test "an offset is accepted just if it's within those of the world's clocks" {
+  noon = utc("2027-01-05T12:00:00Z")
+  real = tzdata.names().filter_map(name => tzdata.load(name)?.offset_at(noon).seconds)
+  (some(lowest), some(highest)) = (real.min(), real.max()) else panic("there are time zones")
+  for minutes in -1439..=1439 {
+    sign = if minutes < 0 { "-" } else { "+" }
+    text =
+      "2027-01-05 12:00{sign}{(minutes.abs() / 60).zero_pad(2)}:{(minutes.abs() % 60).zero_pad(2)}"
+    if lowest <= minutes * 60 <= highest {
+      expect in_chicago(text) == :exact(noon - 1m * minutes)
+    } else {
+      expect in_chicago(text) fails _
+    }
+  }
+}
+
 test read_status {
   "1.25"                  => :good(1.25)
   "1.2E+3"                => :good(1200)
