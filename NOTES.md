@@ -46,6 +46,8 @@
 - A logged date with no time of day means midnight at its start.
 - A line of a log that's malformed, or whose time can't be read, was skipped by a clock change or is
   outside the years 1 to 9998, stops the run before anything is reported.
+- So does an offset outside -12:00 to +14:00, as in the span `20:00-21:00`. A morning's span, such as
+  `08:00-09:00`, can't be told from a time with an offset, and is read as one.
 - A reading that's repeated exactly counts once. So do two long ones for the same instant that only
   differ after the sixth decimal place, since either would earn the same.
 - Readings of sensors that no basin names are ignored, and those names are listed on standard error.

@@ -9,6 +9,7 @@ pub table TimeProblem | message: Str {
   malformed           | "must be a time such as 2027-01-05 14:30:00, with or without an offset"
   skipped             | "was skipped when the clocks went forward"
   out_of_range        | "must be in the years 1 to 9998"
+  unreal_offset       | "must have an offset from -12:00 to +14:00, or none"
 }
 
 // Every day in these years has a start and an end in every time zone.
@@ -21,6 +22,12 @@ pub type LoggedTime = exact(Moment) | either(Moment, Moment)
 pub fn read_time(text: Str, time_zone: zone.Zone) -> LoggedTime {
   parsed = zone.parse_iso8601(text) else fail TimeProblem.malformed
   if not is_supported_year(parsed.local_time().date.year) { fail TimeProblem.out_of_range }
+
+  // No clock has another offset, but a span of hours such as 20:00-21:00 looks like one.
+  if parsed.offset is some(seconds) and not (-12h <= 1s * seconds <= 14h) {
+    fail TimeProblem.unreal_offset
+  }
+
   match parsed.moment_in(time_zone) {
     :unique(moment) => :exact(moment)
     :ambiguous(first, second) => :either(first, second)

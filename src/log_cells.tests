@@ -38,7 +38,7 @@ test "an offset is accepted just if it's within those of the world's clocks" {
     if lowest <= minutes * 60 <= highest {
       expect in_chicago(text) == :exact(noon - 1m * minutes)
     } else {
-      expect in_chicago(text) fails _
+      expect in_chicago(text) fails :unreal_offset
     }
   }
 }
