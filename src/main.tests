@@ -174,6 +174,18 @@ test "a span of hours isn't taken for a time with an offset" with scenarios {
   })
 }
 
+test "a number counts as one however large it is, and however its exponent is written"
+    with scenarios {
+  with_example(() => {
+    write_file("huge.csv", "time,sensor,value\n2027-01-05 07:51,CL-2,3.4028235E+38\n")
+    expect run_command("{settings} {example_logs} huge.csv").stdout
+      .contains("11:51:00 CST  15:50:00 CST  3:59:00  residual stale")
+
+    write_file("padded.csv", "time,sensor,value\n2027-01-04 09:01,FT-1,9.00E+0002\n")
+    expect run_command("{settings} {example_logs} padded.csv").stdout == example_report
+  })
+}
+
 test "a wrong command line is refused" with scenarios {
   with_example(() => {
     for (arguments, message) in [
