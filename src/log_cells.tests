@@ -99,3 +99,31 @@ test "a number is read exactly, or as halfway between the Numbers around it" (
   expect read_status("{if is_negative { "-" } else { "" }}{decimal.text(millionths, 6)}{tail}")
     == :good(Measured.units(if is_negative { -units } else { units }))
 }
+
+type Padding = Int where 1 <= it <= 6
+
+test "any number is read, the same with an exponent as written out, and keeps its side of a limit" (
+  digits: i32,
+  exponent: i8,
+  padding: Padding,
+) {
+  zeros = Int(exponent).abs()
+  text = "{digits}E{if exponent < 0 { "-" } else { "+" }}{zeros.zero_pad(padding)}"
+  written_out: Text = if exponent < 0 {
+    "{if digits < 0 { "-" } else { "" }}{shifted(Int(digits).abs(), zeros)}"
+  } else {
+    "{digits}{"0".repeat(zeros)}"
+  }
+
+  expect read_status(text) is :good(_)
+  expect read_status(text) == read_status(written_out)
+
+  value = text.to_float() else panic("that's a number")
+  expect (as_used(text, :flow) is not none) == (0.0 <= value <= 1e9)
+  expect (as_used(text, :temperature) is not none) == (-100.0 <= value <= 100.0)
+}
+
+fn shifted(number: Int, places: Int) -> Text {
+  padded = number.zero_pad(places + 1)
+  "{padded[..padded.size - places]}.{padded[padded.size - places..]}"
+}
