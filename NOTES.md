@@ -49,7 +49,8 @@
 - So does an offset outside -12:00 to +14:00, as in the span `20:00-21:00`. A morning's span, such as
   `08:00-09:00`, can't be told from a time with an offset, and is read as one.
 - A reading that's repeated exactly counts once. So do two long ones for the same instant that only
-  differ after the sixth decimal place, since either would earn the same.
+  differ after the sixth decimal place, or two beyond 10¹¹ on the same side of 0, since either would
+  earn the same.
 - Readings of sensors that no basin names are ignored, and those names are listed on standard error.
 - A day that's chosen with `--from` or `--to` is reported even if it has no readings. With neither,
   logs with no readings are an error.

@@ -41,19 +41,26 @@ pub fn read_status(text: Str) -> Status<Measured> {
   :good(read_number(text) else return :bad(:invalid))
 }
 
-fn read_number(text: Str) -> Measured? {
-  number = Number.read(text) else return read_long_number(text)
-  Measured.units(try number.units.checked_mul(10))
-}
+// A number with more whole digits than this is far outside every range, and may not fit a Measured.
+const max_whole_digits = 11
 
-// Reads a number that has more places than a Number, as halfway between those on either side.
-fn read_long_number(text: Str) -> Measured? {
+// A number with more places than a Number is read as halfway between those on either side, and one
+// that's too large as 10¹¹. So each stays on its own side of every limit and table entry.
+fn read_number(text: Str) -> Measured? {
   written = try decimal.split(text)
   (digits, exponent) = written.significant()
   extra_places = -exponent - Number.places
-  if extra_places <= 0 { return none }  // It's too large, and not too long.
+  units = if digits.size + exponent > max_whole_digits {
+    10.pow(max_whole_digits + Measured.places)
+  } else if extra_places > 0 {
+    value_of(digits[..max(digits.size - extra_places, 0)]) * 10 + 5
+  } else {
+    value_of(digits) * 10.pow(exponent + Measured.places)
+  }
 
-  kept = digits[..max(digits.size - extra_places, 0)]
-  magnitude = try "{kept}5".to_int()
-  Measured.units(if written.is_negative { -magnitude } else { magnitude })
+  Measured.units(if written.is_negative { -units } else { units })
+}
+
+fn value_of(digits: Str) -> Int {
+  if digits.is_empty() { 0 } else { digits.to_int() else panic("there are at most 17 digits") }
 }

@@ -44,16 +44,19 @@ test "an offset is accepted just if it's within those of the world's clocks" {
 }
 
 test read_status {
-  "1.25"                  => :good(1.25)
-  "1.2E+3"                => :good(1200)
-  "5.0000009"             => :good(5.0000005)
-  "-1e-400"               => :good(-0.0000005)
-  ""                      => :bad(:missing)
-  "Bad"                   => :bad(:invalid)
-  "NaN"                   => :bad(:invalid)
-  "1e30"                  => :bad(:invalid)
-  "9223372036854"         => :bad(:invalid)
-  "9223372036854.7758071" => :bad(:invalid)
+  "1.25"                    => :good(1.25)
+  "1.2E+3"                  => :good(1200)
+  "5.0000009"               => :good(5.0000005)
+  "-1e-400"                 => :good(-0.0000005)
+  ""                        => :bad(:missing)
+  "Bad"                     => :bad(:invalid)
+  "NaN"                     => :bad(:invalid)
+  "1e30"                    => :good(100_000_000_000)
+  "9223372036854"           => :good(100_000_000_000)
+  "9223372036854.7758071"   => :good(100_000_000_000)
+  "-1e99999999999999999999" => :good(-100_000_000_000)
+  "0e99999999999999999999"  => :good(0)
+  "99999999999.9999999"     => :good(99_999_999_999.9999995)
 }
 
 // Returns the number that a basin 5 m deep works with, or none if it's impossible.
