@@ -186,6 +186,16 @@ test "a number counts as one however large it is, and however its exponent is wr
   })
 }
 
+test "a reading's day is reported, even if the clocks had gone back across midnight"
+    with scenarios {
+  with_example(() => {
+    // At 00:01 on the 7th, the clocks went back to 23:01 on the 6th.
+    write_file("plant.json", plant_json.replace("America/Chicago", "America/St_Johns"))
+    write_file("late.csv", "time,sensor,value\n2010-11-06 23:30-03:30,FT-1,600\n")
+    expect summary("late.csv") == "2010-11-07  credit 0, worst at 00:00:00 NDT, 6 gaps\n"
+  })
+}
+
 test "a wrong command line is refused" with scenarios {
   with_example(() => {
     for (arguments, message) in [
