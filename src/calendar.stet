@@ -39,6 +39,15 @@ fn period_of(date: time.Date, time_zone: zone.Zone) -> Period? {
   if from < until { Period { from, until } } else { none }
 }
 
+// Returns the date of the day that a moment belongs to.
+pub fn date_of(moment: Moment, time_zone: zone.Zone) -> time.Date {
+  claim if 0 < date_at(moment, time_zone).year < 9999 {
+    period_of(result, time_zone) is some(period) and period.has(moment)
+  }
+
+  time_zone.to_local(moment).date
+}
+
 // Lists the days from `first` to `last`, including both.
 pub fn days(first: time.Date, last: time.Date, time_zone: zone.Zone) -> List<CalendarDay> {
   claim every day in result {

@@ -81,7 +81,7 @@ fn read_logs(files: [cli.File], site: Plant) -> Logs {
 fn days_to_report(options: Options, gathered: Logs, site: Plant) -> (time.Date, time.Date) {
   var dates: List<time.Date> = [options.from, options.to].filter_map(date => date)
   if gathered.extent() is some((first, last)) {
-    for moment in [first, last] { dates.push(site.time_zone.to_local(moment).date) }
+    for moment in [first, last] { dates.push(calendar.date_of(moment, site.time_zone)) }
   }
 
   (some(earliest), some(latest)) = (dates.min(), dates.max())
