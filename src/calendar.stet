@@ -45,7 +45,17 @@ pub fn date_of(moment: Moment, time_zone: zone.Zone) -> time.Date {
     period_of(result, time_zone) is some(period) and period.has(moment)
   }
 
-  time_zone.to_local(moment).date
+  // Clocks that go back across midnight show a date again after its day has ended.
+  var date = time_zone.to_local(moment).date
+  while time_zone.start_of_day(next_date(date)) <= moment {
+    invariant if 0 < date_at(moment, time_zone).year < 9999 {
+      time_zone.start_of_day(date) <= moment
+    }
+
+    date = next_date(date)
+  }
+
+  date
 }
 
 // Lists the days from `first` to `last`, including both.
