@@ -7,8 +7,20 @@
   lowest entry.
 - **What does a basin earn with no flow?** Nothing. Contact time has no value then, and a dead flow
   meter also reads zero. So a plant that stops at night gets no credit for the day. The report
-  lists those periods as "no flow".
+  lists those periods as "no flow". But there's no least flow: a dead meter that reads 0.01 earns
+  the table's top credit. Should each plant give a flow below which it counts as none?
 - **Is a sensor that keeps logging the same value stale?** No. Only a reading's age makes it stale.
+  So a frozen analyzer goes on earning credit.
+- **Should a logged date with no time be refused?** It means midnight at its start, since some
+  exports write midnight that way. But then a grab sample from 15:00 counts from before it was
+  taken, and can hide a gap or the low sample from the day before.
+- **Should a log whose last line has no line break be refused?** It's used, with a warning, since
+  many exports end that way. If it was cut inside a number, its day may get too much credit.
+- **May two basins share a residual sensor?** Yes, as with any other. But SPEC.md measures residual
+  at each basin's outlet. An upstream analyzer flatters a later basin, and a basin that's copied
+  under a new name earns its credit twice.
+- **May the order of a log's lines settle the hour that comes twice?** It doesn't, since logs may be
+  in any order. So a plant that logs local time with no offset earns nothing on that day each year.
 
 ## Rules that must always hold
 1. A reading between table entries gets the least favorable neighboring value.
@@ -43,7 +55,6 @@
   credit. So is a plant with an unknown field, two basins of one name or a sensor that measures two
   things.
 - A row of a table or a log is one line, so a quote that isn't closed on its own line is refused.
-- A logged date with no time of day means midnight at its start.
 - A line of a log that's malformed, or whose time can't be read, was skipped by a clock change or is
   outside the years 1 to 9998, stops the run before anything is reported.
 - So does an offset outside -12:00 to +14:00, as in the span `20:00-21:00`. A morning's span, such as
@@ -51,6 +62,7 @@
 - A reading that's repeated exactly counts once. So do two long ones for the same instant that only
   differ after the sixth decimal place, or two beyond 10¹¹ on the same side of 0, since either would
   earn the same.
-- Readings of sensors that no basin names are ignored, and those names are listed on standard error.
+- Readings of sensors that no basin names are ignored, whatever their times, and those names are
+  listed on standard error.
 - A day that's chosen with `--from` or `--to` is reported even if it has no readings. With neither,
   logs with no readings are an error.

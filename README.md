@@ -28,7 +28,7 @@ Build it with `stet build`, which writes tmp/main. Then:
 The report covers the days from the first reading to the last, or those that `--from 2027-01-05` and
 `--to 2027-01-31` choose. `--summary` prints just each day's first line. The exit code is 0 if the
 report was printed, with or without gaps, 2 for a mistake in the options or a file, and 3 if the
-report couldn't be written.
+report couldn't be written, except that a closed pipe gives 141.
 
 ## Your files
 **The plant** is JSON, as in [example/plant.json](example/plant.json). It has:
@@ -45,6 +45,7 @@ CTs. If your published table also varies by residual, copy the part that demands
 
 **The logs** are CSV with the columns `time,sensor,value`, in any number of files and in any order.
 A time such as `2027-01-04 08:00` is local, unless it ends with `Z` or an offset such as `-06:00`.
+A date alone means midnight, so give a grab sample its time.
 Flow is in m³/h, level in m above the floor, temperature in °C and residual in mg/L.
 If a log's last line has no line break, it's used as it stands, with a warning on standard error.
 Check that line: a flow of 2400 that was cut short reads as 24, and earns too much.
@@ -96,15 +97,18 @@ Proved, for any table, basins and readings once they've been read from the files
   that moment. Its gaps are listed for the whole day, with their causes, once each and in order,
   and nothing else is listed.
 - **The calendar.** In the years 1 to 9998, each moment from the first day to the last belongs to
-  just one day. Before 9998, a day is also proved to run from when the clocks first show its date
-  until they first show a later one. Both take the built-in time zone rules as given.
+  just one day, and the day that's found for a reading has that reading's moment. Before 9998, a day
+  is also proved to run from when the clocks first show its date until they first show a later one.
+  All of these take the built-in time zone rules as given.
 
 The proofs start after the files are read, and stop before anything is printed. Only tested:
 - reading the files, which includes placing a local time, calling it ambiguous, calling a cell blank
-  or not a number, and keeping a long reading as halfway between the six-place numbers around it
-- that a good file is accepted and a bad one refused
+  or not a number, and keeping a long reading as halfway between the six-place numbers around it,
+  and a huge one as out of range
+- that a good file is accepted and a bad one refused, and the warning about a log that's cut short
 - giving each basin its own sensors' readings and age limits
-- choosing the first and last day, and that the command reports each day between them
+- finding the first and last reading, applying `--from` and `--to`, and that the command reports
+  each day between them
 - the report's text, which includes rounding to two places, and the exit codes
 
 test/model.py compares every figure and gap that the built program prints with an independent
