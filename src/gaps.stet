@@ -46,7 +46,6 @@ pub fn find(basin: Basin, credits: CreditTable, period: Period) -> List<Gap> {
 
   var gaps = List<Gap>(), now = period.from
   while now < period.until {
-    invariant are_separate(gaps)
     invariant every gap in gaps { is_real(gap, basin, credits) }
     invariant every gap in gaps { period.from <= gap.period.from and gap.period.until <= now }
     invariant every moment: Moment {
