@@ -57,8 +57,8 @@
 - A row of a table or a log is one line, so a quote that isn't closed on its own line is refused.
 - A line of a log that's malformed, or whose time can't be read, was skipped by a clock change or is
   outside the years 1 to 9998, stops the run before anything is reported.
-- So does an offset outside -12:00 to +14:00, as in the span `20:00-21:00`. A morning's span, such as
-  `08:00-09:00`, can't be told from a time with an offset, and is read as one.
+- So does an offset outside -12:00 to +14:00, as in the span `20:00-21:00`. A span that ends at
+  00:00 to 12:00, such as `08:00-09:00`, can't be told from a time with an offset, and is read as one.
 - A reading that's repeated exactly counts once. So do two long ones for the same instant that only
   differ after the sixth decimal place, or two beyond 10¹¹ on the same side of 0, since either would
   earn the same.

@@ -45,8 +45,9 @@ CTs. If your published table also varies by residual, copy the part that demands
 
 **The logs** are CSV with the columns `time,sensor,value`, in any number of files and in any order.
 A time such as `2027-01-04 08:00` is local, unless it ends with `Z` or an offset such as `-06:00`.
-A date alone means midnight, so give a grab sample its time.
-Flow is in m³/h, level in m above the floor, temperature in °C and residual in mg/L.
+A date alone means midnight, so give a grab sample its time. Flow is in m³/h, level in m above the
+floor, temperature in °C and residual in mg/L.
+
 If a log's last line has no line break, it's used as it stands, with a warning on standard error.
 Check that line: a flow of 2400 that was cut short reads as 24, and earns too much.
 
@@ -97,7 +98,7 @@ Proved, for any table, basins and readings once they've been read from the files
   that moment. Its gaps are listed for the whole day, with their causes, once each and in order,
   and nothing else is listed.
 - **The calendar.** In the years 1 to 9998, each moment from the first day to the last belongs to
-  just one day, and the day that's found for a reading has that reading's moment. Before 9998, a day
+  just one day, and the right day is found for a reading's moment. Before 9998, a day
   is also proved to run from when the clocks first show its date until they first show a later one.
   All of these take the built-in time zone rules as given.
 
