@@ -196,6 +196,15 @@ test "a reading's day is reported, even if the clocks had gone back across midni
   })
 }
 
+test "a dead flow meter that doesn't quite read 0 earns nothing" with scenarios {
+  with_example(() => {
+    // It's dead until the example's next reading, at 12:00.
+    write_file("dead.csv", "time,sensor,value\n2027-01-04 10:00,FT-1,0.01\n")
+    expect summary("--to 2027-01-04 {example_logs} dead.csv")
+      == "2027-01-04  credit 0, worst at 10:00:00 CST, 2 gaps\n"
+  })
+}
+
 test "a wrong command line is refused" with scenarios {
   with_example(() => {
     for (arguments, message) in [
