@@ -7,6 +7,7 @@
     {
       "name": "contact tank",
       "length_m": 20, "width_m": 10, "depth_m": 5, "baffling_factor": 0.5,
+      "least_flow_m3h": 20,
       "sensors": {
         "flow": "FT-1", "level": "LT-1", "temperature": "TT-1", "ph": "PH-1", "residual": "CL-1"
       }
@@ -14,6 +15,7 @@
     {
       "name": "clearwell",
       "diameter_m": 20, "depth_m": 8, "baffling_factor": 0.3,
+      "least_flow_m3h": 20,
       "sensors": {
         "flow": "FT-1", "level": "LT-2", "temperature": "TT-1", "ph": "PH-1", "residual": "CL-2"
       }

@@ -7,7 +7,12 @@ pub type BafflingFactor = Number where 0 < it <= 1
 pub type Area = Number where 0 <= it <= 1_000_000  // m²
 
 // A basin with vertical walls.
-pub data Tank { floor_area: Area, depth: Length, baffling_factor: BafflingFactor }
+pub data Tank {
+  floor_area: Area,
+  depth: Length,
+  baffling_factor: BafflingFactor,
+  least_flow: Flow = 0,  // less than this counts as none, since a dead meter may not read 0
+}
 
 const million = 1_000_000            // the units in a Number of 1
 const pi_billionths = 3_141_592_653  // rounded down

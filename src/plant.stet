@@ -4,7 +4,7 @@ import tzdata
 import zone
 import ./contact { BafflingFactor, Length, Tank }
 import ./input { BadInput }
-import ./quantities { PerQuantity, Quantity }
+import ./quantities { Flow, PerQuantity, Quantity }
 
 type Name = Text
   where not it.is_empty() and it == it.trim(), "can't be blank or have spaces around it"
@@ -24,6 +24,7 @@ data BasinEntry {
   diameter_m: Length?,
   depth_m: Length,
   baffling_factor: BafflingFactor,
+  least_flow_m3h: Flow = 0,
   sensors: PerQuantity<Name>,
 }
 
@@ -67,6 +68,7 @@ fn BasinEntry.tank(self) -> Tank {
   claim if succeeds {
     result.depth == @depth_m
       and result.baffling_factor == @baffling_factor
+      and result.least_flow == @least_flow_m3h
       and if @diameter_m is some(diameter) {
         result.floor_area == contact.circle_area(diameter)
       } else {
@@ -84,7 +86,12 @@ fn BasinEntry.tank(self) -> Tank {
     }
   }
 
-  Tank { floor_area, depth: @depth_m, baffling_factor: @baffling_factor }
+  Tank {
+    floor_area,
+    depth: @depth_m,
+    baffling_factor: @baffling_factor,
+    least_flow: @least_flow_m3h,
+  }
 }
 
 fn PlantFile.sensors(self) -> Map<Text, SensorPlan> {

@@ -9,8 +9,8 @@ fn problem(before: Str, after: Str) -> Text {
 test "basins may be rectangular or round, and may share sensors" {
   plant = parse(example)
   expect plant.basins.map(basin => basin.tank) == [
-    Tank { floor_area: 200, depth: 5, baffling_factor: 0.5 },
-    Tank { floor_area: 314.159265, depth: 8, baffling_factor: 0.3 },
+    Tank { floor_area: 200, depth: 5, baffling_factor: 0.5, least_flow: 20 },
+    Tank { floor_area: 314.159265, depth: 8, baffling_factor: 0.3, least_flow: 20 },
   ]
   expect plant.sensors.keys() == ["FT-1", "LT-1", "TT-1", "PH-1", "CL-1", "LT-2", "CL-2"]
   expect plant.sensors.get("PH-1") == SensorPlan { quantity: :ph, stale_after: 12h }
@@ -30,6 +30,36 @@ test "a dimension is refused if it's out of range, would need rounding or is giv
     .ends_with("must be more than 0 and at most 1000")
   expect problem(field, "{name}: 4.9999999").ends_with("must have at most 6 digits after the point")
   expect problem(field, "{field}, {name}: 900").ends_with("appears twice")
+}
+
+const least_flow = `"least_flow_m3h": 20,`
+
+test "a least flow is optional, and is 0 to 1,000,000,000 with up to six places" {
+  (field, expected) = each(
+    ("", Flow(0)),
+    (`"least_flow_m3h": 0,`, 0),
+    (`"least_flow_m3h": 0.000001,`, 0.000001),
+    (`"least_flow_m3h": "50",`, 50),  // in quotes, as a dimension may be
+    (`"least_flow_m3h": 1000000000,`, 1_000_000_000),
+  )
+  expect parse(example.replace(least_flow, field)).basins[0].tank.least_flow == expected
+}
+
+test "any other least flow is refused by name" {
+  value = each(
+    "-1",
+    "-0.000001",
+    "1000000000.000001",
+    "1e400",
+    "49.9999999",
+    "1e-7",
+    "null",
+    `"low"`,
+    "true",
+    "[50]",
+  )
+  expect problem(least_flow, "\"least_flow_m3h\": {value},")
+    .starts_with(`"basins[0].least_flow_m3h": `)
 }
 
 test "other mistakes are described" {
