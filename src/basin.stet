@@ -63,6 +63,12 @@ pub fn Basin.outcome(self, credits: CreditTable, now: Moment) -> Outcome {
     }
   }
 
+  // Nor while its flow, as it was logged, is below its least flow by however little.
+  claim if @sensors.flow.status(now) is :good(flow)
+      and measured.excess(flow, @tank.least_flow) < 0 {
+    result.credit() == 0 and result is :gap(:no_flow | :sensors(_))
+  }
+
   // The gap names just the sensors that are at fault, each with its own fault.
   claim every quantity: Quantity {
     match @status(quantity, now) {
@@ -77,15 +83,16 @@ pub fn Basin.outcome(self, credits: CreditTable, now: Moment) -> Outcome {
       and @status(:temperature, now) is :good(temperature)
       and @status(:ph, now) is :good(ph)
       and @status(:residual, now) is :good(residual) {
+    is_flowing = flow > 0 and flow >= @tank.least_flow
     match result {
-      :rated(ct, credit) => flow > 0
+      :rated(ct, credit) => is_flowing
         and level <= @tank.depth
         and ct == @tank.ct(level, flow, residual)
         and credits.credit(temperature, ph, ct) == credit
-      :gap(:no_flow) => flow == 0
-      :gap(:overfull) => flow > 0 and level > @tank.depth
+      :gap(:no_flow) => not is_flowing
+      :gap(:overfull) => is_flowing and level > @tank.depth
       :gap(:outside_table) =>
-        flow > 0 and level <= @tank.depth and not credits.covers(temperature, ph)
+        is_flowing and level <= @tank.depth and not credits.covers(temperature, ph)
       :gap(:sensors(_)) => false
     }
   }

@@ -60,7 +60,7 @@ pub spec fn Tank.achieves_as_logged(
 
 // A trickle's CT stops at `max_ct`, which no table entry can be above.
 pub fn Tank.ct(self, level: Level, flow: Flow, residual: Residual) -> Ct {
-  proved require flow > 0
+  proved require flow > 0 and flow >= @least_flow
 
   // The result reaches just the table entries that the exact CT does.
   claim every needed: Ct {
@@ -82,7 +82,7 @@ pub spec fn Tank.is_contact_time(self, minutes: Number, level: Level, flow: Flow
 }
 
 pub fn Tank.contact_minutes(self, level: Level, flow: Flow) -> Number {
-  proved require flow > 0
+  proved require flow > 0 and flow >= @least_flow
   claim @is_contact_time(result, level, flow)
 
   @ct(level, flow, residual: 1)
@@ -99,6 +99,7 @@ pub proof fn worse_water_never_raises_ct(
   lower_residual: Residual,
 ) {
   require lower_level <= level, 0 < flow <= higher_flow, lower_residual <= residual
+  require flow >= tank.least_flow
 
   claim tank.ct(lower_level, higher_flow, lower_residual) <= tank.ct(level, flow, residual)
 }
@@ -113,7 +114,7 @@ pub proof fn rounding_adds_no_ct(
   logged_residual: Measured,
 ) {
   require measured.excess(logged_level, level) >= 0, measured.excess(logged_residual, residual) >= 0
-  require measured.excess(logged_flow, flow) <= 0, flow > 0
+  require measured.excess(logged_flow, flow) <= 0, flow > 0, flow >= tank.least_flow
 
   claim tank.achieves_as_logged(
     tank.ct(level, flow, residual),

@@ -33,6 +33,7 @@ spec fn is_shown_time(shown: Number?, basin: Basin, moment: Moment) -> Bool {
   if statuses.level is :good(level)
       and statuses.flow is :good(flow)
       and flow > 0
+      and flow >= basin.tank.least_flow
       and level <= basin.tank.depth {
     shown is some(minutes) and basin.tank.is_contact_time(minutes, level, flow)
   } else {
