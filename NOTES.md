@@ -7,8 +7,7 @@
   lowest entry.
 - **What does a basin earn with no flow?** Nothing. Contact time has no value then, and a dead flow
   meter also reads zero. So a plant that stops at night gets no credit for the day. The report
-  lists those periods as "no flow". But there's no least flow: a dead meter that reads 0.01 earns
-  the table's top credit. Should each plant give a flow below which it counts as none?
+  lists those periods as "no flow".
 - **Is a sensor that keeps logging the same value stale?** No. Only a reading's age makes it stale.
   So a frozen analyzer goes on earning credit.
 - **Should a logged date with no time be refused?** It means midnight at its start, since some
@@ -31,6 +30,7 @@
 6. A day is reported at its worst moment, however short that moment was.
 7. Credits are only added across basins at one and the same moment.
 8. Each moment belongs to just one day.
+9. A basin earns nothing while its flow is below its least flow, and the report shows that gap.
 
 ## Other rules
 - If the clocks show midnight twice, the day starts at the first. A date that they skip isn't
@@ -45,11 +45,13 @@
 - A reading is invalid outside these ranges: flow 0 to 1,000,000,000 m³/h, level 0 to 1000 m,
   temperature -100 to 100 °C, pH 0 to 14 and residual 0 to 100 mg/L.
 - A reading with over six decimal places is rounded so that it can't earn more. It's never rounded
-  into its range, or down to the basin's depth.
+  into its range, down to the basin's depth or up to its least flow. So with a least flow of 50,
+  49.9999999 is shown as 49.999999.
 - Floor area is rounded down to six places, and the contact time and CT that are shown to two. Both
   stop at 10¹².
 - A basin's dimensions are above 0 and at most 1000 m. The plant's numbers have at most six decimal
   places, and the table's five. A table's credits are 0 to 1000.
+- A dimension, a baffling factor or a least flow may be written in quotes, as in `"50"`.
 - A table is refused if, for one temperature and pH, a CT is listed twice or more CT earns less.
 - A table or a log with any other column is refused, since that column could be a reason to give less
   credit. So is a plant with an unknown field, two basins of one name or a sensor that measures two

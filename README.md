@@ -38,6 +38,11 @@ report couldn't be written, except that a closed pipe gives 141.
   `width_m` or `diameter_m`, a `depth_m`, a `baffling_factor` above 0 and up to 1 for the water that
   takes shortcuts, and the names of its five `sensors`. Basins can share a sensor.
 
+**Give each basin a `least_flow_m3h`,** below which its flow counts as none. A dead meter often reads
+a little above 0, and without this, that trickle earns your table's top credit. Choose a flow that's
+above what the meter shows when it's dead or idle, and below any that you run at. It can be 0 to
+1,000,000,000, and applies to that basin alone, even if others share the meter.
+
 **The table** is CSV with the columns `temperature_c,ph,ct,credit`. CT is in mg·min/L, and credit is
 in logs. Every temperature needs at least one row with every pH, and each such pair can have its own
 CTs. If your published table also varies by residual, copy the part that demands the most CT.
@@ -68,7 +73,7 @@ A basin earns nothing during a gap, which the report lists with one of these cau
 | invalid | Its latest isn't a number, as with `Bad`, or is impossible, as with `-9999` |
 | conflicting | It has different values for the same instant |
 | ambiguous | Its time has no offset, and is in the hour that comes twice when the clocks go back |
-| no flow | The flow is 0 |
+| no flow | The flow is 0, or below the basin's `least_flow_m3h` |
 | level above the basin's depth | The level is more than `depth_m` |
 | temperature or pH outside the table | Nothing is extrapolated, in either direction |
 
@@ -84,8 +89,8 @@ Proved, for any table, basins and readings once they've been read from the files
   and the rounded readings, contact time is the formula's rounded down, and a CT reaches just the
   entries that the exact formula's does. More flow, a lower level or less residual never raises it.
 - **Long readings.** A basin's CT is never more than its unrounded readings give. Rounding never
-  brings a reading into its range or a level down to the depth, and never moves a temperature or pH
-  onto, off or past a table entry.
+  brings a reading into its range, a level down to the depth or a flow up to the least flow, and
+  never moves a temperature or pH onto, off or past a table entry.
 - **Sensors.** Putting a sensor's readings in order loses none and makes none up, except that those
   which disagree about one instant become a conflict. A sensor is missing before its first reading,
   stale once its latest number reaches the age limit, and otherwise has its latest reading. A fresh
@@ -93,6 +98,8 @@ Proved, for any table, basins and readings once they've been read from the files
 - **A basin.** It earns nothing while any of its sensors is missing, stale or otherwise at fault, and
   the gap names just those sensors. With five good readings, it earns what the table gives for
   their CT, or else has a gap with the right cause: no flow, too high a level, or outside the table.
+- **The least flow.** While a basin's logged flow is below it, by however little, that basin earns
+  nothing and has a gap. A flow exactly at it counts as usual, unless it's 0.
 - **A day.** Its credit is what the basins earned together at one moment in it, no moment was worse,
   and no earlier one was as bad. Each basin's readings, contact time, CT and credit are those of
   that moment. Its gaps are listed for the whole day, with their causes, once each and in order,

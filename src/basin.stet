@@ -23,11 +23,11 @@ pub fn Outcome.credit(self) -> Credit {
   }
 }
 
-// The reading is rounded here, since basins of different depths can share a sensor. An impossible
+// The reading is rounded here, since basins with different limits can share a sensor. An impossible
 // value, such as a historian's -9999, counts as a fault.
 fn Basin.status(self, quantity: Quantity, now: Moment) -> Status<Number> {
   claim match @sensors.get(quantity).status(now) {
-    :good(reading) => match measured.round(reading, quantity, @tank.depth) {
+    :good(reading) => match measured.round(reading, quantity, @tank.depth, @tank.least_flow) {
       some(value) => result == :good(value)
       none => result == :bad(:invalid)
     }
@@ -35,8 +35,9 @@ fn Basin.status(self, quantity: Quantity, now: Moment) -> Status<Number> {
   }
 
   match @sensors.get(quantity).status(now) {
-    :good(reading) =>
-      :good(measured.round(reading, quantity, @tank.depth) else return :bad(:invalid))
+    :good(reading) => :good(
+      measured.round(reading, quantity, @tank.depth, @tank.least_flow) else return :bad(:invalid)
+    )
     :bad(fault) => :bad(fault)
   }
 }
@@ -106,7 +107,7 @@ pub fn Basin.outcome(self, credits: CreditTable, now: Moment) -> Outcome {
     residual: :good(residual),
   } = statuses else return :gap(:sensors(faults(statuses)))
 
-  if flow == 0 { return :gap(:no_flow) }
+  if not @tank.has_flow(flow) { return :gap(:no_flow) }
   if level > @tank.depth { return :gap(:overfull) }
   ct = @tank.ct(level, flow, residual)
   credit = credits.credit(temperature, ph, ct) else return :gap(:outside_table)

@@ -42,6 +42,17 @@ test "standing water earns nothing" {
   expect basin.outcome(one_column(), minute(0)) == :gap(:no_flow)
 }
 
+test "a flow below the least is no flow, unless a sensor is at fault too" {
+  var basin = steady_basin()
+  basin.tank.least_flow = 600
+  basin.sensors.flow = sensor([(0, 600), (1, 599.9999995), (3, -0.0000005)])
+  basin.sensors.level = sensor([(0, 4), (2, 6)])
+  expect basin.outcome(one_column(), minute(0)) == :rated(40, 1)
+  expect basin.outcome(one_column(), minute(each(1, 2))) == :gap(:no_flow)
+  expect basin.outcome(one_column(), minute(3))
+    is :gap(:sensors(PerQuantity { flow: :invalid, .. }))
+}
+
 test "a level above the basin's depth earns nothing" {
   var basin = steady_basin()
   basin.sensors.level = sensor([(0, 5), (1, 5.000001)])

@@ -38,6 +38,8 @@ pub fn circle_area(diameter: Length) -> Area {
   Number.units(Int(square * pi_billionths / (4 * million * 1_000_000_000)))
 }
 
+pub fn Tank.has_flow(self, flow: Number) -> Bool { flow > 0 and flow >= @least_flow }
+
 // Whether `ct` is at most residual × volume ÷ flow × factor, with the flow per minute. It's
 // multiplied out, so nothing is rounded.
 pub spec fn Tank.achieves(self, ct: Ct, level: Level, flow: Flow, residual: Residual) -> Bool {

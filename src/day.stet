@@ -91,7 +91,7 @@ fn contact_minutes(basin: Basin, now: Moment) -> Number? {
   statuses = basin.statuses(now)
   if statuses.level is :good(level)
       and statuses.flow is :good(flow)
-      and flow > 0
+      and basin.tank.has_flow(flow)
       and level <= basin.tank.depth {
     basin.tank.contact_minutes(level, flow)
   } else {

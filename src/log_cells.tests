@@ -62,7 +62,7 @@ test read_status {
 // Returns the number that a basin 5 m deep works with, or none if it's impossible.
 fn as_used(text: Str, quantity: Quantity) -> Number? {
   :good(reading) = read_status(text) else panic("that's a number")
-  measured.round(reading, quantity, depth: 5)
+  measured.round(reading, quantity, depth: 5, least_flow: 0)
 }
 
 test "extra places are rounded against the plant" {

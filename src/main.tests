@@ -205,6 +205,121 @@ test "a dead flow meter that doesn't quite read 0 earns nothing" with scenarios 
   })
 }
 
+// At 800 m³/h and a level of 4 m, its contact time is 30 minutes.
+fn basin_json(name: Str, least_flow: Str = "", residual: Str = "CL-1") -> Text {
+  field = if least_flow.is_empty() { "" } else { "\"least_flow_m3h\": {least_flow}," }
+  """
+    \{
+      "name": "{name}", {field}
+      "length_m": 20, "width_m": 10, "depth_m": 5, "baffling_factor": 0.5,
+      "sensors": \{
+        "flow": "FT-1", "level": "LT-1", "temperature": "TT-1", "ph": "PH-1", "residual": "{residual}"
+      }
+    }
+    """
+}
+
+// Each 30 of CT earns 1, up to 3. log.csv starts with the level, temperature and pH at midnight on
+// 2027-01-04, and a reading lasts two days.
+fn with_plant(basins: [Text], readings: [Str], scene: fn()) {
+  plant_text = """
+    \{
+      "time_zone": "America/Chicago",
+      "stale_after_seconds": \{
+        "flow": 172800, "level": 172800, "temperature": 172800, "ph": 172800, "residual": 172800
+      },
+      "basins": [{basins.join(",")}]
+    }
+    """
+  log = """
+    time,sensor,value
+    2027-01-04 00:00,LT-1,4
+    2027-01-04 00:00,TT-1,10
+    2027-01-04 00:00,PH-1,7
+    {readings.join("\n")}
+
+    """
+  scenarios.run(
+    main,
+    autostart: false,
+    files: [
+      ("plant.json", plant_text),
+      ("table.csv", "temperature_c,ph,ct,credit\n10,7,30,1\n10,7,60,2\n10,7,90,3\n"),
+      ("log.csv", log),
+    ],
+    scene,
+  )
+}
+
+test "a flow below the least is shown as it was logged, in one gap with a flow of 0"
+    with scenarios {
+  readings = [
+    "2027-01-04 00:00,FT-1,800",
+    "2027-01-04 00:00,CL-1,1.2",
+    "2027-01-04 10:00,FT-1,0.01",
+    "2027-01-04 10:30,FT-1,0",
+    "2027-01-04 11:00,FT-1,800",
+  ]
+  with_plant([basin_json("tank", least_flow: "50")], readings, () => {
+    expect run_command("{settings} log.csv") == CommandResult {
+      stdout: """
+        2027-01-04  credit 0, worst at 10:00:00 CST, 1 gap
+
+          basin  flow m³/h  level m  °C  pH  residual mg/L  contact min  CT  credit
+          tank        0.01        4  10   7            1.2            -   -       0
+
+          gap in  from          until          length  cause
+          tank    10:00:00 CST  11:00:00 CST  1:00:00  no flow
+
+
+        """,
+    }
+  })
+}
+
+test "a flow at the least earns, and one below it by however little doesn't" with scenarios {
+  readings = [
+    "2027-01-04 00:00,FT-1,50",
+    "2027-01-04 00:00,CL-1,0.2",
+    "2027-01-05 06:00,FT-1,49.9999999",
+  ]
+  with_plant([basin_json("tank", least_flow: "50")], readings, () => {
+    expect summary("log.csv") == """
+      2027-01-04  credit 3, worst at 00:00:00 CST, no gaps
+      2027-01-05  credit 0, worst at 06:00:00 CST, 1 gap
+
+      """
+  })
+}
+
+test "a least flow belongs to its own basin, even where the meter is shared" with scenarios {
+  basins = [basin_json("tank", least_flow: "50"), basin_json("clearwell", residual: "CL-2")]
+  readings = ["2027-01-04 00:00,FT-1,40", "2027-01-04 00:00,CL-1,1.2", "2027-01-04 00:00,CL-2,0.1"]
+  with_plant(basins, readings, () => {
+    expect run_command("{settings} log.csv") == CommandResult {
+      stdout: """
+        2027-01-04  credit 2, worst at 00:00:00 CST, 1 gap
+
+          basin      flow m³/h  level m  °C  pH  residual mg/L  contact min     CT  credit
+          tank              40        4  10   7            1.2            -      -       0
+          clearwell         40        4  10   7            0.1       600.00  60.00       2
+
+          gap in  from          until         length  cause
+          tank    00:00:00 CST  end of day  24:00:00  no flow
+
+
+        """,
+    }
+  })
+}
+
+test "a least flow that's out of range is refused" with scenarios {
+  with_plant([basin_json("tank", least_flow: "-1")], [], () => {
+    expect run_command("{settings} log.csv")
+      == refusal(`plant.json: "basins[0].least_flow_m3h": must be 0 to 1000000000`)
+  })
+}
+
 test "a wrong command line is refused" with scenarios {
   with_example(() => {
     for (arguments, message) in [

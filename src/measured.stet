@@ -24,15 +24,19 @@ spec fn is_possible(reading: Measured, quantity: Quantity) -> Bool {
 // How far the reading is above the number, in a Measured's units.
 pub spec fn excess(reading: Measured, number: Number) -> Int { reading.units - number.units * 10 }
 
-// Returns none if the reading is impossible. `depth` is that of the basin it's used for.
-pub fn round(reading: Measured, quantity: Quantity, depth: Number) -> Number? {
+// Returns none if the reading is impossible. The limits are those of the basin it's used for.
+pub fn round(reading: Measured, quantity: Quantity, depth: Number, least_flow: Number) -> Number? {
   claim (result is not none) == is_possible(reading, quantity)
   claim if result is some(value) { quantity.allows(value) and -10 < excess(reading, value) < 10 }
 
   // Rounding never favors the plant, and never changes which side of a limit or an entry it's on.
   claim if result is some(value) {
     match quantity {
-      :flow => excess(reading, value) <= 0
+      :flow => if excess(reading, least_flow) < 0 {
+        value < least_flow
+      } else {
+        excess(reading, value) <= 0
+      }
       :level => if excess(reading, depth) > 0 { value > depth } else { excess(reading, value) >= 0 }
       :residual => excess(reading, value) >= 0
       :temperature | :ph => every listed: Number {
@@ -49,8 +53,8 @@ pub fn round(reading: Measured, quantity: Quantity, depth: Number) -> Number? {
   if not (quantity.allows(low) and quantity.allows(high)) { return none }
 
   match quantity {
-    :flow => high
-    :level => if high > depth { high } else { low }  // One that's too high has to stay so.
+    :flow => if high == least_flow { low } else { high }  // One that's too low has to stay so.
+    :level => if high > depth { high } else { low }       // One that's too high has to stay so.
     :residual => low
     // Either side of these may be the less favorable. No table entry ends in an odd last place, so
     // the odd choice has the same neighbors as the reading itself.

@@ -1,8 +1,13 @@
-// The basin is 5 m deep.
-fn rounded(reading: Measured, quantity: Quantity) -> Number? { round(reading, quantity, depth: 5) }
+// The basin is 5 m deep, and its least flow is 50.
+fn rounded(reading: Measured, quantity: Quantity) -> Number? {
+  round(reading, quantity, depth: 5, least_flow: 50)
+}
 
 test rounded {
   600.0000005, :flow       => 600.000001
+  50, :flow                => 50
+  49.9999995, :flow        => 49.999999
+  0.0099995, :flow         => 0.01
   3.9999995, :level        => 3.999999
   4.9999995, :level        => 4.999999
   5, :level                => 5
