@@ -31,6 +31,7 @@
 7. Credits are only added across basins at one and the same moment.
 8. Each moment belongs to just one day.
 9. A basin earns nothing while its flow is below its least flow, and the report shows that gap.
+10. Setting or raising a least flow never raises a day's credit.
 
 ## Other rules
 - If the clocks show midnight twice, the day starts at the first. A date that they skip isn't

@@ -99,7 +99,8 @@ Proved, for any table, basins and readings once they've been read from the files
   the gap names just those sensors. With five good readings, it earns what the table gives for
   their CT, or else has a gap with the right cause: no flow, too high a level, or outside the table.
 - **The least flow.** While a basin's logged flow is below it, by however little, that basin earns
-  nothing and has a gap. A flow exactly at it counts as usual, unless it's 0.
+  nothing and has a gap. A flow exactly at it counts as usual, unless it's 0. Setting or raising
+  a least flow never raises a day's credit.
 - **A day.** Its credit is what the basins earned together at one moment in it, no moment was worse,
   and no earlier one was as bad. Each basin's readings, contact time, CT and credit are those of
   that moment. Its gaps are listed for the whole day, with their causes, once each and in order,

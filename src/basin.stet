@@ -139,6 +139,19 @@ pub fn Basin.next_change(self, now: Moment, limit: Moment) -> Moment {
   @sensors.residual.next_change(now, change)
 }
 
+// Whether `raised` is the same basin, with the same least flow or a higher one.
+pub spec fn Basin.is_raised_to(self, raised: Basin) -> Bool {
+  raised.tank.least_flow >= @tank.least_flow
+    and raised.tank == Tank { ..@tank, least_flow: raised.tank.least_flow }
+    and identical(raised.sensors, @sensors)
+}
+
+pub proof fn raised_earns_no_more(basin: Basin, raised: Basin, credits: CreditTable, now: Moment) {
+  require basin.is_raised_to(raised)
+
+  claim raised.outcome(credits, now).credit() <= basin.outcome(credits, now).credit()
+}
+
 // Whatever was rounded, the readings as they were logged support the CT that a basin is rated at.
 pub proof fn ct_holds_as_logged(
   basin: Basin,

@@ -85,6 +85,31 @@ pub fn rate(date: time.Date, period: Period, basins: [Basin], credits: CreditTab
   }
 }
 
+// A basin with no least flow has one of 0, so this covers setting one too.
+pub proof fn raising_a_least_flow_never_raises_credit(
+  date: time.Date,
+  period: Period,
+  basins: [Basin],
+  raised: [Basin],
+  credits: CreditTable,
+) {
+  require raised.size == basins.size
+  require every at, basin in basins { basin.is_raised_to(raised[at]) }
+
+  claim rate(date, period, raised, credits).worst.credit
+    <= rate(date, period, basins, credits).worst.credit
+
+  // The day's old worst moment is no better now.
+  moment = rate(date, period, basins, credits).worst.at
+  prove every at in 0..basins.size {
+    raised[at].outcome(credits, moment).credit() <= basins[at].outcome(credits, moment).credit()
+  } by {
+    basin.raised_earns_no_more(basins[at], raised[at], credits, moment)
+  }
+
+  prove worst.earned(raised, credits, moment) <= worst.earned(basins, credits, moment)
+}
+
 fn contact_minutes(basin: Basin, now: Moment) -> Number? {
   claim is_shown_time(result, basin, now)
 
