@@ -121,5 +121,6 @@ The proofs start after the files are read, and stop before anything is printed. 
 - the report's text, which includes rounding to two places, and the exit codes
 
 test/model.py compares every figure and gap that the built program prints with an independent
-model's, on 200 random plants. They have round and rectangular basins, times with and without an
-offset, and six kinds of clock change. test/year.py runs it on a year of readings.
+model's, on 200 random plants. They have round and rectangular basins, with and without a least flow,
+times with and without an offset, and six kinds of clock change. test/year.py runs it on a year of
+readings.

@@ -42,7 +42,9 @@ USUAL = {
     "ph": ["6", "6.5", "7", "8", "7.00000001"],
     "residual": ["0.5", "1", "1.5", "2", "0.99999999", "1.00000001"],
 }
-ODD = ["", "Bad", "-9999", "0", "0.0", "5.5", "15.00000001", "5.0000009", "100.0000009", "-0.0000001"]
+ODD = ["", "Bad", "-9999", "0", "0.0", "0.01", "5.5", "15.00000001", "5.0000009", "100.0000009",
+       "-0.0000001"]
+LEAST_FLOWS = [{}, {}, *({"least_flow_m3h": flow} for flow in (0, 50, 300, 600))]
 SHAPES = [{"length_m": 20, "width_m": 10}, {"length_m": 30, "width_m": 10},
           {"diameter_m": 16}, {"diameter_m": 19.999999}]
 LAST_PLACE = Fraction(1, 10**6)
@@ -128,11 +130,17 @@ def round_down(number, place=LAST_PLACE):
     return math.floor(number / place) * place
 
 
-def round_reading(value, quantity, depth):
+def round_reading(value, quantity, basin):
     down, up = round_down(value), -round_down(-value)
     if quantity in ("temperature", "ph"):
         return down if down / LAST_PLACE % 2 == 1 else up
-    return up if quantity == "flow" or (quantity == "level" and value > depth) else down
+    if quantity == "flow":
+        return down if value < least_flow(basin) <= up else up
+    return up if quantity == "level" and value > basin["depth_m"] else down
+
+
+def least_flow(basin):
+    return basin.get("least_flow_m3h", 0)
 
 
 def floor_area(basin, pi):
@@ -145,6 +153,8 @@ def rate(basin, area, table, now):
     faults = [f"{LABELS[quantity]} {now[quantity]}" for quantity in LABELS
               if isinstance(now[quantity], str)]
     flow, level, minutes = now["flow"], now["level"], None
+    if not isinstance(flow, str) and flow < least_flow(basin):
+        flow = 0
     if not isinstance(flow, str) and not isinstance(level, str) and flow > 0 and level <= basin["depth_m"]:
         minutes = area * level / flow * 60 * Fraction(str(basin["baffling_factor"]))
 
@@ -166,7 +176,7 @@ def rate_both_ways(plant, basin, table, logs, step):
     """Returns the rounded rating, having checked that it's no better than the exact one."""
     logged = {quantity: sensor_value(logs[name], quantity, plant["stale_after_seconds"][quantity], step)
               for quantity, name in basin["sensors"].items()}
-    used = {quantity: value if isinstance(value, str) else round_reading(value, quantity, basin["depth_m"])
+    used = {quantity: value if isinstance(value, str) else round_reading(value, quantity, basin)
             for quantity, value in logged.items()}
     exact = rate(basin, floor_area(basin, PI), table, logged)
     rounded = rate(basin, round_down(floor_area(basin, ROUNDED_PI)), table, used)
@@ -227,7 +237,7 @@ def random_case(rng):
     calendar = rng.choice(CALENDARS)
     basins = [{
         "name": f"basin {number}", "depth_m": rng.choice([5, 5, 8]), **rng.choice(SHAPES),
-        "baffling_factor": rng.choice([0.3, 0.5, 1]),
+        "baffling_factor": rng.choice([0.3, 0.5, 1]), **rng.choice(LEAST_FLOWS),
         "sensors": {quantity: f"{quantity}-{rng.randrange(2)}" for quantity in LABELS},
     } for number in range(rng.randint(1, 3))]
     plant = {"time_zone": calendar.time_zone, "basins": basins,
@@ -288,10 +298,13 @@ for seed in range(200):
     round_basins = {basin["name"] for basin in case[1]["basins"] if "diameter_m" in basin}
     seen["round basins with credit"] += sum(line[0] == "basin" and line[1] in round_basins and line[-1] > 0
                                             for line in expected)
+    seen["flows just below the least"] += sum(
+        line[0] == "basin" and line[2] == Fraction("599.999999") for line in expected)
     seen[case[0].time_zone] += 1
     seen.update(word for line in expected if line[0] == "gap" for word in re.findall(r"\w+", line[-1]))
 
 # The cases would show little if every day earned nothing, or if a kind of gap never came up.
 for kind in ["days with credit", "round basins with credit", "missing", "stale", "invalid", "conflicting",
-             "ambiguous", "no", "depth", "table", *(each.time_zone for each in CALENDARS)]:
+             "ambiguous", "no", "depth", "table", "flows just below the least",
+             *(each.time_zone for each in CALENDARS)]:
     assert seen[kind] >= 20, f"only {seen[kind]} of {kind}"
