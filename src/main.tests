@@ -320,6 +320,34 @@ test "a least flow that's out of range is refused" with scenarios {
   })
 }
 
+test "a sample that's logged with its date alone is refused" with scenarios {
+  (options, samples, line) = each(
+    (
+      "--from 2027-01-04",
+      "2027-01-03 15:00,CL-1,0.2\n2027-01-04,CL-1,1.2\n",
+      `3: time "2027-01-04"`,
+    ),
+    ("", "20270104,CL-1,1.2\n", `2: time "20270104"`),
+  )
+  with_plant([basin_json("tank")], ["2027-01-04 00:00,FT-1,800"], () => {
+    write_file("lab.csv", "time,sensor,value\n{samples}")
+    expect run_command("{settings} --summary {options} log.csv lab.csv")
+      == refusal("lab.csv: line {line} is a date alone, and the time of day is needed")
+  })
+}
+
+test "a written midnight is fine, as is a date alone for an ignored sensor or an option"
+    with scenarios {
+  with_plant([basin_json("tank")], ["2027-01-04 00:00,FT-1,800"], () => {
+    write_file(
+      "lab.csv",
+      "time,sensor,value\n2027-01-04 00:00,CL-1,1.2\n2027-01-04,TURBIDITY,0.1\n",
+    )
+    expect summary("--from 2027-01-04 --to 2027-01-04 log.csv lab.csv")
+      == "2027-01-04  credit 1, worst at 00:00:00 CST, no gaps\n"
+  })
+}
+
 test "a wrong command line is refused" with scenarios {
   with_example(() => {
     for (arguments, message) in [
