@@ -18,6 +18,41 @@ test "a date alone means its first moment" {
   expect in_chicago("2027-01-05") == :exact(utc("2027-01-05T06:00:00Z"))
 }
 
+// From 0002-01-01 to the year 9992, counted from 1970.
+type DayNumber = Int where -718_797 <= it <= 2_930_000
+type Hour = Int where 0 <= it <= 23
+
+fn problem_with(text: Str) -> Str {
+  _ = in_chicago(text) catch problem { return problem.message }
+  "none"
+}
+
+test "in every ISO 8601 form, a time counts from the hour that's written, and needs one" (
+  day: DayNumber,
+  hour: Hour,
+) {
+  moment = Moment.epoch() + 24h * day + 1h * hour
+  for (dates, clocks) in [
+    (["%Y-%m-%d", "%G-W%V-%u", "%Y-%j"], [" %H:%M", "T%H:%M:%S", "t%H"]),
+    (["%Y%m%d", "%GW%V%u", "%Y%j"], ["T%H%M", "T%H%M%SZ", "t%H"]),
+  ] {
+    for date in dates {
+      expect problem_with(zone.format(date, moment)).contains("the time of day is needed")
+      for clock in clocks {
+        expect read_time(zone.format("{date}{clock}", moment), zone.Zone.new_utc())
+          == :exact(moment)
+      }
+    }
+  }
+}
+
+test "a date alone needs its time of day in any other spelling too" {
+  date =
+    each("2027-01-04", "20270104", "1/4/2027", "4.1.27", "4 Jan 2027", "Monday, January 4, 2027")
+  ending = each("", "T", "Z", "TZ", "-06:00", " -06:00", " CST", "[America/Chicago]")
+  expect problem_with("{date}{ending}").contains("the time of day is needed")
+}
+
 test "a time that can't be placed isn't guessed" {
   expect in_chicago("2026-11-01 01:30")
     == :either(utc("2026-11-01T06:30:00Z"), utc("2026-11-01T07:30:00Z"))
