@@ -10,9 +10,6 @@
   lists those periods as "no flow".
 - **Is a sensor that keeps logging the same value stale?** No. Only a reading's age makes it stale.
   So a frozen analyzer goes on earning credit.
-- **Should a logged date with no time be refused?** It means midnight at its start, since some
-  exports write midnight that way. But then a grab sample from 15:00 counts from before it was
-  taken, and can hide a gap or the low sample from the day before.
 - **Should a log whose last line has no line break be refused?** It's used, with a warning, since
   many exports end that way. If it was cut inside a number, its day may get too much credit.
 - **May two basins share a residual sensor?** Yes, as with any other. But SPEC.md measures residual
@@ -32,6 +29,7 @@
 8. Each moment belongs to just one day.
 9. A basin earns nothing while its flow is below its least flow, and the report shows that gap.
 10. Setting or raising a least flow never raises a day's credit.
+11. No reading counts from a time of day that the log didn't give.
 
 ## Other rules
 - If the clocks show midnight twice, the day starts at the first. A date that they skip isn't
@@ -62,6 +60,7 @@
   outside the years 1 to 9998, stops the run before anything is reported.
 - So does an offset outside -12:00 to +14:00, as in the span `20:00-21:00`. A span that ends at
   00:00 to 12:00, such as `08:00-09:00`, can't be told from a time with an offset, and is read as one.
+- An hour with no minutes, as in `2027-01-04 15`, is a time of day, and means 15:00.
 - A reading that's repeated exactly counts once. So do two long ones for the same instant that only
   differ after the sixth decimal place, or two beyond 10¹¹ on the same side of 0, since either would
   earn the same.

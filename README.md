@@ -50,8 +50,8 @@ CTs. If your published table also varies by residual, copy the part that demands
 
 **The logs** are CSV with the columns `time,sensor,value`, in any number of files and in any order.
 A time such as `2027-01-04 08:00` is local, unless it ends with `Z` or an offset such as `-06:00`.
-A date alone means midnight, so give a grab sample its time. Flow is in m³/h, level in m above the
-floor, temperature in °C and residual in mg/L.
+A date alone is refused, since it doesn't say when the reading was taken, so write midnight as
+`00:00`. Flow is in m³/h, level in m above the floor, temperature in °C and residual in mg/L.
 
 If a log's last line has no line break, it's used as it stands, with a warning on standard error.
 Check that line: a flow of 2400 that was cut short reads as 24, and earns too much.
@@ -114,7 +114,8 @@ The proofs start after the files are read, and stop before anything is printed. 
 - reading the files, which includes placing a local time, calling it ambiguous, calling a cell blank
   or not a number, and keeping a long reading as halfway between the six-place numbers around it,
   and a huge one as out of range
-- that a good file is accepted and a bad one refused, and the warning about a log that's cut short
+- that a good file is accepted and a bad one refused, such as a log with a date alone, and the
+  warning about a log that's cut short
 - giving each basin its own sensors' readings and age limits
 - finding the first and last reading, applying `--from` and `--to`, and that the command reports
   each day between them

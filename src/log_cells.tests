@@ -14,8 +14,9 @@ test "a time is local unless it has an offset" {
     == :exact(utc("2027-01-05T20:30:00Z"))
 }
 
-test "a date alone means its first moment" {
-  expect in_chicago("2027-01-05") == :exact(utc("2027-01-05T06:00:00Z"))
+test "midnight has to be written" {
+  expect in_chicago("2027-01-05 00:00") == :exact(utc("2027-01-05T06:00:00Z"))
+  expect in_chicago("2027-01-05") fails :date_alone
 }
 
 // From 0002-01-01 to the year 9992, counted from 1970.

@@ -109,7 +109,7 @@ test "a mistake in a file is named, and no report is printed" with scenarios {
     expect run_command("{settings} empty.csv")
       == refusal("the logs have no readings from the plant's sensors")
     expect run_command("{settings} {example_logs} cut.csv") == refusal(
-      `cut.csv: line 3: time "2027-01-" must be a time such as 2027-01-05 14:30:00, with or without an offset`
+      `cut.csv: line 3: time "2027-01-" must be a time such as 2027-01-05 14:30:00, with or without an offset, and the time of day is needed`
     )
     expect run_command("--plant plant.json --table empty.csv {example_logs}") == refusal(
       "empty.csv: the first line must name just these columns: temperature_c,ph,ct,credit"
