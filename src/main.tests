@@ -348,6 +348,16 @@ test "a written midnight is fine, as is a date alone for an ignored sensor or an
   })
 }
 
+test "a basin that's copied with its residual sensor is refused" with scenarios {
+  basins = [basin_json("tank"), basin_json("clearwell").replace("LT-1", "LT-2")]
+  readings = ["2027-01-04 00:00,LT-2,4", "2027-01-04 00:00,FT-1,800", "2027-01-04 00:00,CL-1,1.2"]
+  with_plant(basins, readings, () => {
+    expect run_command("{settings} --summary log.csv") == refusal(
+      `plant.json: sensor "CL-1" can't measure the residual of both "tank" and "clearwell"`
+    )
+  })
+}
+
 test "a wrong command line is refused" with scenarios {
   with_example(() => {
     for (arguments, message) in [
