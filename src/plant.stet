@@ -37,6 +37,12 @@ pub type Plant {
   pub readonly basins: List<BasinPlan>,
   pub readonly sensors: Map<Text, SensorPlan>,
 }
+  // Residual is measured at each basin's own outlet, so no analyzer earns twice.
+  claim every j in 0..@basins.size {
+    every i in 0..j {
+      @basins[i].sensor_names.residual != @basins[j].sensor_names.residual
+    }
+  }
 
 pub fn parse(text: Str) -> Plant {
   file = json.decode_strict<PlantFile>(text) catch e { fail BadInput { message: "{e}" } }

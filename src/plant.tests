@@ -62,6 +62,29 @@ test "any other least flow is refused by name" {
     .starts_with(`"basins[0].least_flow_m3h": `)
 }
 
+// Three basins share their other four sensors.
+test "a plant is refused just if two of its basins name one residual sensor" {
+  residuals = [each("A", "B", "C"), each("A", "B", "C"), each("A", "B", "C")]
+  var basins = List<Text>()
+  for at, residual in residuals {
+    basins.push("""
+      \{
+        "name": "basin {at}", "diameter_m": 20, "depth_m": 8, "baffling_factor": 0.3,
+        "sensors": \{"flow": "F", "level": "L", "temperature": "T", "ph": "P", "residual": "{residual}"}
+      }
+      """)
+  }
+
+  message = problem(example[example.find('[') else 0..], "[{basins.join(",")}]}")
+  if [(0, 1), (0, 2), (1, 2)].first_where(((i, j)) => residuals[i] == residuals[j])
+      is some((i, j)) {
+    expect message.contains("\"{residuals[i]}\"")
+    expect message.contains("basin {i}") and message.contains("basin {j}")
+  } else {
+    expect message == "none"
+  }
+}
+
 test "other mistakes are described" {
   expect problem("America/Chicago", "Central")
     == `"Central" isn't a time zone, such as America/Chicago`
