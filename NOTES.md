@@ -12,9 +12,6 @@
   So a frozen analyzer goes on earning credit.
 - **Should a log whose last line has no line break be refused?** It's used, with a warning, since
   many exports end that way. If it was cut inside a number, its day may get too much credit.
-- **May two basins share a residual sensor?** Yes, as with any other. But SPEC.md measures residual
-  at each basin's outlet. An upstream analyzer flatters a later basin, and a basin that's copied
-  under a new name earns its credit twice.
 - **May the order of a log's lines settle the hour that comes twice?** It doesn't, since logs may be
   in any order. So a plant that logs local time with no offset earns nothing on that day each year.
 
@@ -30,6 +27,7 @@
 9. A basin earns nothing while its flow is below its least flow, and the report shows that gap.
 10. Setting or raising a least flow never raises a day's credit.
 11. No reading counts from a time of day that the log didn't give.
+12. No residual sensor earns credit for two basins.
 
 ## Other rules
 - If the clocks show midnight twice, the day starts at the first. A date that they skip isn't

@@ -36,7 +36,10 @@ report couldn't be written, except that a closed pipe gives 141.
 - `stale_after_seconds`, the age at which each kind of reading stops counting.
 - `basins`, which are in series and have vertical walls. Each has a `name`, either `length_m` and
   `width_m` or `diameter_m`, a `depth_m`, a `baffling_factor` above 0 and up to 1 for the water that
-  takes shortcuts, and the names of its five `sensors`. Basins can share a sensor.
+  takes shortcuts, and the names of its five `sensors`. Basins can share any sensor but the residual's.
+
+**Each basin needs its own residual sensor,** at its outlet, and a plant in which two name the same
+one is refused. If you have one analyzer, list only the basin whose outlet it's at.
 
 **Give each basin a `least_flow_m3h`,** below which its flow counts as none. A dead meter often reads
 a little above 0, and without this, that trickle earns your table's top credit. Choose a flow that's
@@ -110,7 +113,10 @@ Proved, for any table, basins and readings once they've been read from the files
   is also proved to run from when the clocks first show its date until they first show a later one.
   All of these take the built-in time zone rules as given.
 
-The proofs start after the files are read, and stop before anything is printed. Only tested:
+It's also proved that no plant is accepted in which two basins name the same residual sensor.
+
+The other proofs start after the files are read, and all stop before anything is printed.
+Only tested:
 - reading the files, which includes placing a local time, calling it ambiguous, calling a cell blank
   or not a number, and keeping a long reading as halfway between the six-place numbers around it,
   and a huge one as out of range

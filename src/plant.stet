@@ -52,14 +52,22 @@ pub fn parse(text: Str) -> Plant {
 
   if file.basins.is_empty() { fail BadInput { message: "the plant has no basins" } }
 
-  var basins = List<BasinPlan>(), names = Set<Text>()
+  var basins = List<BasinPlan>(), names = Set<Text>(), basin_by_residual = Map<Text, Text>()
   for entry in file.basins {
     // A basin that's listed twice would earn its credit twice.
     if names.has(entry.name) {
       fail BadInput { message: "basin \"{entry.name}\" is listed twice" }
     }
 
+    residual = entry.sensors.residual
+    if basin_by_residual.get(residual) is some(other) {
+      fail BadInput {
+        message: "sensor \"{residual}\" can't measure the residual of both \"{other}\" and \"{entry.name}\"",
+      }
+    }
+
     names.add(entry.name)
+    basin_by_residual[residual] = entry.name
     basins.push(BasinPlan {
       name: entry.name,
       tank: entry.tank(),

@@ -238,7 +238,8 @@ def random_case(rng):
     basins = [{
         "name": f"basin {number}", "depth_m": rng.choice([5, 5, 8]), **rng.choice(SHAPES),
         "baffling_factor": rng.choice([0.3, 0.5, 1]), **rng.choice(LEAST_FLOWS),
-        "sensors": {quantity: f"{quantity}-{rng.randrange(2)}" for quantity in LABELS},
+        "sensors": {quantity: f"{quantity}-{number if quantity == 'residual' else rng.randrange(2)}"
+                    for quantity in LABELS},
     } for number in range(rng.randint(1, 3))]
     plant = {"time_zone": calendar.time_zone, "basins": basins,
              "stale_after_seconds": {quantity: STEP.seconds * rng.randint(22, 40) for quantity in LABELS}}
