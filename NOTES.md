@@ -1,19 +1,10 @@
 # Notes
 
 ## Open questions for the owner
-- **Is a CT above the table's highest entry "extrapolated"?** It gets that highest entry's credit and
-  never more, since the water passed that CT on its way. A temperature or pH beyond either end of
-  the table earns nothing, even on the side that's usually favorable, and so does a CT below the
-  lowest entry.
-- **What does a basin earn with no flow?** Nothing. Contact time has no value then, and a dead flow
-  meter also reads zero. So a plant that stops at night gets no credit for the day. The report
-  lists those periods as "no flow".
-- **Is a sensor that keeps logging the same value stale?** No. Only a reading's age makes it stale.
-  So a frozen analyzer goes on earning credit.
-- **Should a log whose last line has no line break be refused?** It's used, with a warning, since
-  many exports end that way. If it was cut inside a number, its day may get too much credit.
-- **May the order of a log's lines settle the hour that comes twice?** It doesn't, since logs may be
-  in any order. So a plant that logs local time with no offset earns nothing on that day each year.
+- **Should an offset be refused unless it's UTC or the plant's own?** The span `08:00-09:00` can't be
+  told from 08:00 at an offset of -09:00, and is read as that. So a log of such spans could count
+  from times that it didn't mean, against rule 11. Any real offset is still accepted, since a lab or
+  a historian may be in another zone.
 
 ## Rules that must always hold
 1. A reading between table entries gets the least favorable neighboring value.

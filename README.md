@@ -36,10 +36,11 @@ report couldn't be written, except that a closed pipe gives 141.
 - `stale_after_seconds`, the age at which each kind of reading stops counting.
 - `basins`, which are in series and have vertical walls. Each has a `name`, either `length_m` and
   `width_m` or `diameter_m`, a `depth_m`, a `baffling_factor` above 0 and up to 1 for the water that
-  takes shortcuts, and the names of its five `sensors`. Basins can share any sensor but the residual's.
+  takes shortcuts, and the names of its five `sensors`.
 
 **Each basin needs its own residual sensor,** at its outlet, and a plant in which two name the same
-one is refused. If you have one analyzer, list only the basin whose outlet it's at.
+one is refused. If you have one analyzer, list only the basin whose outlet it's at. Basins can share
+the other four sensors.
 
 **Give each basin a `least_flow_m3h`,** below which its flow counts as none. A dead meter often reads
 a little above 0, and without this, that trickle earns your table's top credit. Choose a flow that's
@@ -51,10 +52,17 @@ in logs. Every temperature needs at least one row with every pH, and each such p
 CTs. If your published table also varies by residual, copy the part that demands the most CT.
 **The numbers in example/table.csv are made up.**
 
+A temperature or pH outside the table earns nothing, even on the side that's usually favorable. To
+cover a published "25 °C and above", add a copy of the rows for 25 °C at a higher temperature, such
+as 40. For "pH 6 and below", add a copy of the rows for pH 6 at a lower pH, such as 4.
+
 **The logs** are CSV with the columns `time,sensor,value`, in any number of files and in any order.
 A time such as `2027-01-04 08:00` is local, unless it ends with `Z` or an offset such as `-06:00`.
 A date alone is refused, since it doesn't say when the reading was taken, so write midnight as
 `00:00`. Flow is in m³/h, level in m above the floor, temperature in °C and residual in mg/L.
+
+When the clocks go back, a local time in the hour that comes twice is a gap, whatever the order of
+the lines. Log with offsets, or in UTC with a `Z`, to avoid losing that day.
 
 If a log's last line has no line break, it's used as it stands, with a warning on standard error.
 Check that line: a flow of 2400 that was cut short reads as 24, and earns too much.
@@ -79,6 +87,9 @@ A basin earns nothing during a gap, which the report lists with one of these cau
 | no flow | The flow is 0, or below the basin's `least_flow_m3h` |
 | level above the basin's depth | The level is more than `depth_m` |
 | temperature or pH outside the table | Nothing is extrapolated, in either direction |
+
+A plant whose flow stops at night gets no credit for that day. Only a reading's age makes it stale,
+so a frozen sensor that keeps logging one value goes on earning.
 
 A year of one-minute readings from 15 sensors (7.9 million lines) takes about 200 MB, and about 20
 seconds if no two sensors share a timestamp.
