@@ -106,6 +106,7 @@ pub fn days(first: time.Date, last: time.Date, time_zone: zone.Zone) -> List<Cal
     if period_of(date, time_zone) is some(period) { listed.push(CalendarDay { date, period }) }
   }
 
+  // No two days overlap, since each ends where the next date starts.
   prove every j in 0..listed.size {
     every i in 0..j {
       if 0 < first.year and last.year < 9999 { listed[i].period.until <= listed[j].period.from }
