@@ -1,24 +1,26 @@
 # Notes
 
 ## Open questions for the owner
-- **Should an offset be refused unless it's UTC or the plant's own?** The span `08:00-09:00` can't be
-  told from 08:00 at an offset of -09:00, and is read as that. So a log of such spans could count
-  from times that it didn't mean, against rule 11. Any real offset is still accepted, since a lab or
-  a historian may be in another zone.
+None.
 
 ## Rules that must always hold
 1. A reading between table entries gets the least favorable neighboring value.
 2. Nothing is extrapolated: I never get a credit that my table doesn't give.
 3. Contact time is volume over flow, times the baffling factor, and rounding never adds to it.
 4. A basin earns nothing while any of its sensors is missing or stale.
-5. The report shows every gap.
-6. A day is reported at its worst moment, however short that moment was.
+5. The report shows every gap, except for no flow while the plant is off.
+6. A day is reported at its worst moment while the plant wasn't off, however brief that moment was.
 7. Credits are only added across basins at one and the same moment.
 8. Each moment belongs to just one day.
-9. A basin earns nothing while its flow is below its least flow, and the report shows that gap.
-10. Setting or raising a least flow never raises a day's credit.
-11. No reading counts from a time of day that the log didn't give.
+9. A basin earns nothing while its flow is below its least flow, and the report shows that gap
+   unless the plant is off.
+10. Setting or raising a least flow never raises a day's credit, except by turning listed time off.
+11. No reading counts from a time of day that the log didn't give. Any real offset is taken as one,
+    even in `08:00-09:00`.
 12. No residual sensor earns credit for two basins.
+13. No moment is left out of a day unless I listed it and every basin's meter showed no flow.
+14. A day is met only if it reached the required credit at every moment when the plant wasn't off.
+15. Every short moment is shown and counted once, and no other is.
 
 ## Other rules
 - If the clocks show midnight twice, the day starts at the first. A date that they skip isn't
@@ -26,6 +28,7 @@
 - Of the moments that tie for worst, the first is reported.
 - A gap is cut at midnight and whenever its cause changes. It's counted once for each basin that it
   affects.
+- Off time cuts a "no flow" gap, so the parts before and after it count as two.
 - If a gap has several causes, it gets the first of these: every sensor that's at fault, no flow, a
   level above the depth, and a temperature or pH outside the table.
 - Only a number goes stale, even an impossible one such as -9999. Any other fault lasts until the
@@ -39,7 +42,8 @@
   stop at 10¹².
 - A basin's dimensions are above 0 and at most 1000 m. The plant's numbers have at most six decimal
   places, and the table's five. A table's credits are 0 to 1000.
-- A dimension, a baffling factor or a least flow may be written in quotes, as in `"50"`.
+- A dimension, a baffling factor, a least flow or a required credit may be written in quotes, as in
+  `"50"`. A least flow or a required credit of `null` is refused.
 - A table is refused if, for one temperature and pH, a CT is listed twice or more CT earns less.
 - A table or a log with any other column is refused, since that column could be a reason to give less
   credit. So is a plant with an unknown field, two basins of one name or a sensor that measures two
@@ -47,8 +51,9 @@
 - A row of a table or a log is one line, so a quote that isn't closed on its own line is refused.
 - A line of a log that's malformed, or whose time can't be read, was skipped by a clock change or is
   outside the years 1 to 9998, stops the run before anything is reported.
-- So does an offset outside -12:00 to +14:00, as in the span `20:00-21:00`. A span that ends at
-  00:00 to 12:00, such as `08:00-09:00`, can't be told from a time with an offset, and is read as one.
+- So does an offset outside -12:00 to +14:00, as in the span `20:00-21:00`.
+- A bad row of shutdowns stops the run too, even if it's outside the reported days. A file with just
+  its header lists no time.
 - An hour with no minutes, as in `2027-01-04 15`, is a time of day, and means 15:00.
 - A reading that's repeated exactly counts once. So do two long ones for the same instant that only
   differ after the sixth decimal place, or two beyond 10¹¹ on the same side of 0, since either would
