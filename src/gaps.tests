@@ -1,8 +1,6 @@
 import ./quantities { PerQuantity }
-import ./samples { minute, one_column, sensor, steady_basin }
+import ./samples { minutes, one_column, sensor, steady_basin }
 import ./series { Fault }
-
-fn minutes(from: Int, until: Int) -> Period { Period { from: minute(from), until: minute(until) } }
 
 fn faulty(flow: Fault? = none, ph: Fault? = none) -> Cause {
   :sensors(PerQuantity { flow, level: none, temperature: none, ph, residual: none })

@@ -3,10 +3,15 @@ import ./basin { Basin }
 import ./contact { Tank }
 import ./credit_table { CreditTable, Entry }
 import ./measured { Measured }
+import ./period { Period }
 import ./quantities { PerQuantity }
 import ./series { Reading, Series }
 
 pub fn minute(count: Int) -> Moment { Moment.epoch() + 1m * count }
+
+pub fn minutes(from: Int, until: Int) -> Period {
+  Period { from: minute(from), until: minute(until) }
+}
 
 // Takes pairs of a minute and a value. Each goes stale after an hour.
 pub fn sensor(logged: [(Int, Measured)]) -> Frozen<Series> {
