@@ -54,6 +54,16 @@ pub fn Basin.statuses(self, now: Moment) -> PerQuantity<Status<Number>> {
   }
 }
 
+// Whether the flow meter shows that nothing flows. One that's at fault shows nothing either way.
+pub fn Basin.is_idle(self, now: Moment) -> Bool {
+  // It goes by the flow as it was logged, however that's rounded.
+  claim result
+    == (@sensors.flow.status(now) is :good(flow)
+      and (flow == 0 or (flow > 0 and measured.excess(flow, @tank.least_flow) < 0)))
+
+  @status(:flow, now) is :good(flow) and not @tank.has_flow(flow)
+}
+
 pub fn Basin.outcome(self, credits: CreditTable, now: Moment) -> Outcome {
   claim never panics
 
