@@ -6,21 +6,30 @@ import ./gaps { Gap }
 import ./period { Period }
 import ./quantities { Number, PerQuantity }
 import ./series { Status }
+import ./shutdowns
+import ./time_set { TimeSet }
 import ./worst { Worst }
 
-pub data Day { date: time.Date, period: Period, worst: Worst, basins: List<BasinDay> }
+pub data Day {
+  date: time.Date,
+  period: Period,
+  worst: Worst?,             // none if the plant was off all day
+  basins: List<BasinState>,  // as they were at the worst moment, if there was one
+  gaps: List<BasinGaps>,
+  off: TimeSet,
+}
 
-// The gaps are the whole day's, and the rest is as it was at the plant's worst moment.
-pub data BasinDay {
+pub data BasinGaps { name: Text, gaps: List<Gap> }
+
+pub data BasinState {
   name: Text,
   statuses: PerQuantity<Status<Number>>,
   contact_minutes: Number?,
   outcome: Outcome,
-  gaps: List<Gap>,
 }
 
 // Whether a basin's part of the report has its own readings and rating at `moment`.
-spec fn BasinDay.shows(self, basin: Basin, credits: CreditTable, moment: Moment) -> Bool {
+spec fn BasinState.shows(self, basin: Basin, credits: CreditTable, moment: Moment) -> Bool {
   @name == basin.name
     and @statuses == basin.statuses(moment)
     and @outcome == basin.outcome(credits, moment)
@@ -41,73 +50,99 @@ spec fn is_shown_time(shown: Number?, basin: Basin, moment: Moment) -> Bool {
   }
 }
 
-pub fn rate(date: time.Date, period: Period, basins: [Basin], credits: CreditTable) -> Day {
+pub fn rate(
+  date: time.Date,
+  period: Period,
+  basins: [Basin],
+  credits: CreditTable,
+  listed: TimeSet,
+) -> Day {
   claim result.date == date and result.period == period
-
-  // The credit is what the basins earned together at one moment of the day. No moment was worse,
-  // and of those that tie, this is the first.
-  claim period.has(result.worst.at)
-  claim result.worst.credit.units == worst.earned(basins, credits, result.worst.at)
   claim every moment: Moment {
-    if period.has(moment) {
-      result.worst.credit.units <= worst.earned(basins, credits, moment)
-    }
+    result.off.has(moment) == (period.has(moment) and shutdowns.is_off(basins, listed, moment))
   }
 
-  claim every moment: Moment {
-    if period.from <= moment < result.worst.at {
-      result.worst.credit.units < worst.earned(basins, credits, moment)
+  // The credit is that of the worst moment that wasn't off, and each basin is shown as it was then.
+  claim match result.worst {
+    some(lowest) => lowest.is_of(basins, credits, period, result.off)
+      and result.basins.size == basins.size
+      and every at, basin in basins { result.basins[at].shows(basin, credits, lowest.at) }
+    none => result.basins.is_empty() and every moment: Moment {
+      if period.has(moment) { result.off.has(moment) }
     }
-  }
-
-  // Each basin is shown as it was at that moment, with its gaps from the whole day.
-  claim result.basins.size == basins.size
-  claim every at, basin in basins { result.basins[at].shows(basin, credits, result.worst.at) }
-  claim every at, basin in basins {
-    gaps.are_exact(result.basins[at].gaps, basin, credits, period)
   }
 
   // The basins' credits that are shown add up to the day's.
-  claim result.basins.sum(basin => basin.outcome.credit().units) == result.worst.credit.units
+  claim if result.worst is some(lowest) {
+    result.basins.sum(basin => basin.outcome.credit().units) == lowest.credit.units
+  }
 
-  lowest = worst.worst_moment(basins, credits, period)
+  // Each basin has its gaps from the whole day.
+  claim result.gaps.size == basins.size
+  claim every at, basin in basins {
+    result.gaps[at].name == basin.name
+      and gaps.are_exact(result.gaps[at].gaps, basin, credits, period, result.off)
+  }
+
+  off = shutdowns.off_time(basins, listed, period)
+  lowest = worst.worst_moment(basins, credits, period, off)
   Day {
     date,
     period,
     worst: lowest,
-    basins: basins.map(basin => BasinDay {
+    basins: if lowest is some(found) { states_at(basins, credits, found.at) } else { [] },
+    gaps: basins.map(basin => BasinGaps {
       name: basin.name,
-      statuses: basin.statuses(lowest.at),
-      contact_minutes: contact_minutes(basin, lowest.at),
-      outcome: basin.outcome(credits, lowest.at),
-      gaps: gaps.find(basin, credits, period),
+      gaps: gaps.find(basin, credits, period, off),
     }),
+    off,
   }
 }
 
+fn states_at(basins: [Basin], credits: CreditTable, now: Moment) -> List<BasinState> {
+  basins.map(basin => BasinState {
+    name: basin.name,
+    statuses: basin.statuses(now),
+    contact_minutes: contact_minutes(basin, now),
+    outcome: basin.outcome(credits, now),
+  })
+}
+
 // A basin with no least flow has one of 0, so this covers setting one too.
-pub proof fn raising_a_least_flow_never_raises_credit(
+pub proof fn raising_a_least_flow_only_helps_by_turning_listed_time_off(
   date: time.Date,
   period: Period,
   basins: [Basin],
   raised: [Basin],
   credits: CreditTable,
+  listed: TimeSet,
 ) {
   require raised.size == basins.size
   require every at, basin in basins { basin.is_raised_to(raised[at]) }
 
-  claim rate(date, period, raised, credits).worst.credit
-    <= rate(date, period, basins, credits).worst.credit
-
-  // The day's old worst moment is no better now.
-  moment = rate(date, period, basins, credits).worst.at
-  prove every at in 0..basins.size {
-    raised[at].outcome(credits, moment).credit() <= basins[at].outcome(credits, moment).credit()
-  } by {
-    basin.raised_earns_no_more(basins[at], raised[at], credits, moment)
+  // The day is no better, unless its old worst moment was listed and is now off.
+  claim if rate(date, period, basins, credits, listed).worst is some(before) {
+    (listed.has(before.at) and shutdowns.is_off(raised, listed, before.at))
+      or (rate(date, period, raised, credits, listed).worst is some(after)
+        and after.credit <= before.credit)
   }
 
-  prove worst.earned(raised, credits, moment) <= worst.earned(basins, credits, moment)
+  // A day that was wholly off stays so.
+  claim if rate(date, period, basins, credits, listed).worst is none {
+    rate(date, period, raised, credits, listed).worst is none
+  }
+
+  if rate(date, period, basins, credits, listed).worst is some(before) {
+    // The day's old worst moment is no better now.
+    moment = before.at
+    prove every at in 0..basins.size {
+      raised[at].outcome(credits, moment).credit() <= basins[at].outcome(credits, moment).credit()
+    } by {
+      basin.raised_earns_no_more(basins[at], raised[at], credits, moment)
+    }
+
+    prove worst.earned(raised, credits, moment) <= worst.earned(basins, credits, moment)
+  }
 }
 
 fn contact_minutes(basin: Basin, now: Moment) -> Number? {

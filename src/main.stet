@@ -12,6 +12,7 @@ import ./logs { Logs }
 import ./plant { Plant }
 import ./report
 import ./table_file
+import ./time_set { TimeSet }
 
 // Reports each day's disinfection credit at its worst moment, and the gaps in the logs.
 data Options {
@@ -104,7 +105,7 @@ fn run(options: Options) {
   basins = gathered.into_basins(site)
   io.with_stdout(
     add => for each_day in calendar.days(first, last, site.time_zone) {
-      rated = day.rate(each_day.date, each_day.period, basins, credits)
+      rated = day.rate(each_day.date, each_day.period, basins, credits, TimeSet([]))
       add(
         if options.summary {
           report.headline(rated, site.time_zone)

@@ -4,3 +4,5 @@
 pub data Period { from: Moment, until: Moment } where from < until
 
 pub spec fn Period.has(self, moment: Moment) -> Bool { @from <= moment < @until }
+
+pub fn Period.length(self) -> Duration { @until - @from }

@@ -3,24 +3,31 @@ import decimal
 import unicode
 import zone
 import ./basin { Cause }
-import ./day { BasinDay, Day }
+import ./day { BasinState, Day }
 import ./period { Period }
 import ./quantities { Number, Quantity, plain }
 import ./series { Status }
 
 pub fn headline(day: Day, time_zone: zone.Zone) -> Text {
-  gap_count = day.basins.sum(basin => basin.gaps.size)
+  gap_count = day.gaps.sum(basin => basin.gaps.size)
   gaps = if gap_count == 0 { "no gaps" } else { gap_count.with_noun("gap", "gaps") }
-  "{day.date}  credit {plain(day.worst.credit)}, worst at {clock(day.worst.at, time_zone)}, {gaps}\n"
+  worst = day.worst else return "{day.date}  off all day, {gaps}\n"
+
+  var line =
+    "{day.date}  credit {plain(worst.credit)}, worst at {clock(worst.at, time_zone)}, {gaps}"
+  if not day.off.periods.is_empty() { line.add(", off for {length(day.off.length())}") }
+  "{line}\n"
 }
 
-// The headline, each basin at the worst moment, and the gaps.
+// The headline, each basin at the worst moment, the gaps, and when the plant was off.
 pub fn full(day: Day, time_zone: zone.Zone) -> Text {
-  var text = "{headline(day, time_zone)}\n{indent(basin_table(day))}\n"
-  if day.basins.any(basin => not basin.gaps.is_empty()) {
+  var text = "{headline(day, time_zone)}\n"
+  if day.worst is not none { text.add("{indent(basin_table(day))}\n") }
+  if day.gaps.any(basin => not basin.gaps.is_empty()) {
     text.add("{indent(gap_table(day, time_zone))}\n")
   }
 
+  if not day.off.periods.is_empty() { text.add("{indent(plant_table(day, time_zone))}\n") }
   text
 }
 
@@ -36,7 +43,7 @@ fn basin_table(day: Day) -> Text {
   }))
 }
 
-fn basin_row(basin: BasinDay) -> List<Text> {
+fn basin_row(basin: BasinState) -> List<Text> {
   var row: List<Text> = [basin.name]
   for quantity in Quantity.all { row.push(status_text(basin.statuses.get(quantity))) }
   row.push(if basin.contact_minutes is some(minutes) { two_places(minutes) } else { "-" })
@@ -54,20 +61,35 @@ fn status_text(status: Status<Number>) -> Text {
 
 fn gap_table(day: Day, time_zone: zone.Zone) -> Text {
   var rows: List<List<Text>> = [["gap in", "from", "until", "length", "cause"]]
-  for basin in day.basins {
+  for basin in day.gaps {
     for gap in basin.gaps {
-      from = clock(gap.period.from, time_zone)
-      until: Text = if gap.period.until == day.period.until {
-        "end of day"
-      } else {
-        clock(gap.period.until, time_zone)
-      }
-
-      rows.push([basin.name, from, until, length(gap.period), cause_text(gap.cause)])
+      rows.push(period_row(basin.name, gap.period, cause_text(gap.cause), day, time_zone))
     }
   }
 
   unicode.format_table(rows, [:left, :left, :left, :right])
+}
+
+fn plant_table(day: Day, time_zone: zone.Zone) -> Text {
+  var rows: List<List<Text>> = [["plant", "from", "until", "length", "lowest"]]
+  for period in day.off.periods { rows.push(period_row("off", period, "-", day, time_zone)) }
+  unicode.format_table(rows, [:left, :left, :left, :right, :right])
+}
+
+fn period_row(
+  label: Str,
+  period: Period,
+  detail: Str,
+  day: Day,
+  time_zone: zone.Zone,
+) -> List<Text> {
+  until: Text = if period.until == day.period.until {
+    "end of day"
+  } else {
+    clock(period.until, time_zone)
+  }
+
+  [label, clock(period.from, time_zone), until, length(period.length()), detail]
 }
 
 fn cause_text(cause: Cause) -> Text {
@@ -86,8 +108,7 @@ fn clock(moment: Moment, time_zone: zone.Zone) -> Text {
   "{time_zone.format("%H:%M:%S", moment)}{fraction(moment.micros())} {time_zone.format("%Z", moment)}"
 }
 
-fn length(period: Period) -> Text {
-  span = period.until - period.from
+fn length(span: Duration) -> Text {
   "{span / 1h}:{(span / 1m % 60).zero_pad(2)}:{(span / 1s % 60).zero_pad(2)}{fraction(span.micros())}"
 }
 

@@ -1,12 +1,16 @@
 import time
 import ./basin { Basin }
 import ./day
-import ./samples { minute, one_column, sensor, steady_basin }
+import ./samples { minute, minutes, one_column, sensor, steady_basin }
+import ./time_set { TimeSet }
 
 // The day is cut down to its first hour, which the samples cover.
-fn report_of(basins: [Basin]) -> Text {
+fn report_of(basins: [Basin], listed: [Period] = []) -> Text {
   period = Period { from: minute(0), until: minute(60) }
-  full(day.rate(time.date(minute(0)), period, basins, one_column()), zone.Zone.new_utc())
+  full(
+    day.rate(time.date(minute(0)), period, basins, one_column(), TimeSet(listed)),
+    zone.Zone.new_utc(),
+  )
 }
 
 test "a day with no gaps shows its worst moment, with the CT rounded down" {
@@ -43,7 +47,37 @@ test "each gap is shown with its cause" {
     """
 }
 
+test "off time is left out of the credit and the gaps, and is listed last" {
+  var basin = steady_basin()
+  basin.sensors.flow = sensor([(0, 0), (10, 600), (45, 0)])
+  expect report_of([basin], listed: [minutes(-5, 15), minutes(40, 70)]) == """
+    1970-01-01  credit 1, worst at 00:10:00 UTC, no gaps, off for 0:25:00
+
+      basin      flow m³/h  level m  °C  pH  residual mg/L  contact min     CT  credit
+      clearwell        600        4  10   7              1        40.00  40.00       1
+
+      plant  from          until          length  lowest
+      off    00:00:00 UTC  00:10:00 UTC  0:10:00       -
+      off    00:45:00 UTC  end of day    0:15:00       -
+
+
+    """
+}
+
+test "a day that's wholly off has no credit and no table of basins" {
+  var basin = steady_basin()
+  basin.sensors.flow = sensor([(0, 0)])
+  expect report_of([basin], listed: [minutes(0, 60)]) == """
+    1970-01-01  off all day, no gaps
+
+      plant  from          until        length  lowest
+      off    00:00:00 UTC  end of day  1:00:00       -
+
+
+    """
+}
+
 test "a part of a second is shown" {
   expect clock(minute(0) - 750ms, zone.Zone.new_utc()) == "23:59:59.25 UTC"
-  expect length(Period { from: minute(0), until: minute(1500) + 1us }) == "25:00:00.000001"
+  expect length(25h + 1us) == "25:00:00.000001"
 }

@@ -38,6 +38,8 @@ pub fn TimeSet.new(given: [Period]) -> TimeSet {
   TimeSet { periods }
 }
 
+pub fn TimeSet.length(self) -> Duration { @periods.sum(period => period.length()) }
+
 fn TimeSet.count_ended(self, now: Moment) -> Int {
   claim 0 <= result <= @periods.size
   claim every at, period in @periods { (at < result) == (period.until <= now) }

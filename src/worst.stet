@@ -4,6 +4,7 @@ import ./basin { Basin }
 import ./credit_table { CreditTable }
 import ./period { Period }
 import ./quantities { Number }
+import ./time_set { TimeSet }
 
 pub data Worst { at: Moment, credit: Number }
 
@@ -47,33 +48,58 @@ proof fn credit_holds(basins: [Basin], credits: CreditTable, now: Moment, next: 
   }
 }
 
-pub fn worst_moment(basins: [Basin], credits: CreditTable, period: Period) -> Worst {
-  // The credit is what the basins earned together at one moment of the period.
-  claim period.has(result.at)
-  claim result.credit.units == earned(basins, credits, result.at)
+// Whether it's what the basins earned together at one moment of the period that isn't off, no such
+// moment was worse, and of those that tie, it's the first.
+pub spec fn Worst.is_of(
+  self,
+  basins: [Basin],
+  credits: CreditTable,
+  period: Period,
+  off: TimeSet,
+) -> Bool {
+  period.has(@at)
+    and not off.has(@at)
+    and @credit.units == earned(basins, credits, @at)
+    and (every moment: Moment {
+      if period.has(moment) and not off.has(moment) {
+        @credit.units <= earned(basins, credits, moment)
+      }
+    })
+    and every moment: Moment {
+      if period.from <= moment < @at and not off.has(moment) {
+        @credit.units < earned(basins, credits, moment)
+      }
+    }
+}
 
-  // No moment was worse, and of those that tie, this is the first.
-  claim every moment: Moment {
-    if period.has(moment) { result.credit.units <= earned(basins, credits, moment) }
+// Returns none if the plant was off for the whole period.
+pub fn worst_moment(basins: [Basin], credits: CreditTable, period: Period, off: TimeSet) -> Worst? {
+  claim match result {
+    some(worst) => worst.is_of(basins, credits, period, off)
+    none => every moment: Moment {
+      if period.has(moment) { off.has(moment) }
+    }
   }
 
-  claim every moment: Moment {
-    if period.from <= moment < result.at { result.credit.units < earned(basins, credits, moment) }
-  }
-
-  var worst = Worst { at: period.from, credit: plant_credit(basins, credits, period.from) }
-  var now = next_change(basins, period.from, period.until)
-  proof credit_holds(basins, credits, period.from, now)
+  var worst: Worst? = none, now = period.from
   while now < period.until {
     // Nothing before `now` was worse, even between the moments that were visited.
-    invariant every moment: Moment {
-      if period.from <= moment < now { worst.credit.units <= earned(basins, credits, moment) }
+    invariant match worst {
+      some(found) => period.from < now
+        and found.is_of(basins, credits, Period { from: period.from, until: now }, off)
+      none => every moment: Moment {
+        if period.from <= moment < now { off.has(moment) }
+      }
     }
 
-    credit = plant_credit(basins, credits, now)
-    if credit < worst.credit { worst = Worst { at: now, credit } }
-    next = next_change(basins, now, period.until)
-    proof credit_holds(basins, credits, now, next)
+    var next = off.next_change(now, period.until)
+    if not off.has(now) {
+      credit = plant_credit(basins, credits, now)
+      if not (worst is some(found) and found.credit <= credit) { worst = Worst { at: now, credit } }
+      next = next_change(basins, now, next)
+      proof credit_holds(basins, credits, now, next)
+    }
+
     now = next
   }
 

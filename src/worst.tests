@@ -1,5 +1,5 @@
 import ./measured { Measured }
-import ./samples { minute, one_column, sensor, steady_basin }
+import ./samples { minute, minutes, one_column, sensor, steady_basin }
 import ./series { Reading, Series }
 
 fn with_residuals(residuals: [(Int, Measured)]) -> Basin {
@@ -8,8 +8,8 @@ fn with_residuals(residuals: [(Int, Measured)]) -> Basin {
   basin
 }
 
-fn worst_of(basins: [Basin], from: Int, until: Int) -> Worst {
-  worst_moment(basins, one_column(), Period { from: minute(from), until: minute(until) })
+fn worst_of(basins: [Basin], from: Int, until: Int, off: [Period] = []) -> Worst? {
+  worst_moment(basins, one_column(), minutes(from, until), TimeSet(off))
 }
 
 test "the basins' own best or worst moments are never added together" {
@@ -42,4 +42,12 @@ test "the worst moment may be one with no reading, and the other basin still ear
 test "a reading carries into the period, and one at its end belongs to the next" {
   basin = with_residuals([(0, 2), (30, 1)])
   expect worst_of([basin], 10, 30) == Worst { at: minute(10), credit: 2 }
+}
+
+test "off time is left out, and the moment that it ends counts" {
+  basin = with_residuals([(0, 0), (10, 3), (20, 1), (40, 2)])
+  expect worst_of([basin], 0, 60, off: [minutes(0, 10), minutes(20, 30)])
+    == Worst { at: minute(30), credit: 1 }
+  expect worst_of([basin], 0, 60, off: [minutes(0, 40)]) == Worst { at: minute(40), credit: 2 }
+  expect worst_of([basin], 0, 60, off: [minutes(0, 60)]) is none
 }
