@@ -6,22 +6,25 @@ import system
 import time
 import ./calendar
 import ./day
-import ./input { BadInput }
+import ./input { BadInput, Rows }
 import ./log_cells
 import ./logs { Logs }
+import ./period { Period }
 import ./plant { Plant }
 import ./report
+import ./shutdown_file
 import ./table_file
 import ./time_set { TimeSet }
 
 // Reports each day's disinfection credit at its worst moment, and the gaps in the logs.
 data Options {
-  plant: cli.File,    // the basins and their sensors, as JSON
-  credits: cli.File,  // the credit table, as CSV: temperature_c,ph,ct,credit
-  from: ReportDate?,  // the first day to report, or else that of the first reading
-  to: ReportDate?,    // the last day to report, or else that of the last reading
-  summary: Bool,      // print just one line for each day
-  logs: LogFiles,     // the sensor logs, as CSV: time,sensor,value
+  plant: cli.File,       // the basins and their sensors, as JSON
+  credits: cli.File,     // the credit table, as CSV: temperature_c,ph,ct,credit
+  shutdowns: cli.File?,  // when the plant may have been off, as CSV: from,until
+  from: ReportDate?,     // the first day to report, or else that of the first reading
+  to: ReportDate?,       // the last day to report, or else that of the last reading
+  summary: Bool,         // print just one line for each day
+  logs: LogFiles,        // the sensor logs, as CSV: time,sensor,value
 } where not (from is some(first) and to is some(last) and first > last), "--from is after --to"
 
 type ReportDate = time.Date
@@ -56,22 +59,34 @@ fn each_line<E>(path: Path, handle: fn([u8]) fails E) {
   }
 }
 
+fn each_row(file: cli.File, take rows: Rows, handle: fn(Rows) fails BadInput) {
+  reading(file, path => {
+    each_line(path, line => {
+      if rows.add_line(line) { handle(rows) }
+
+      // CSV allows this, but it's also the only sign that a flow of 24 was going to be 2400.
+      if not line.ends_with("\n") {
+        warn("{file.text()}: the last line has no line break, so it may have been cut short")
+      }
+    })
+
+    rows.finish()
+  })
+}
+
+fn read_shutdowns(file: cli.File, site: Plant) -> TimeSet {
+  var listed = List<Period>()
+  each_row(file, shutdown_file.new_rows(), row => {
+    listed.push(shutdown_file.read_period(row, site.time_zone))
+  })
+
+  TimeSet(listed)
+}
+
 fn read_logs(files: [cli.File], site: Plant) -> Logs {
   var gathered = Logs()
   for file in files {
-    reading(file, path => {
-      var rows = logs.new_rows()
-      each_line(path, line => {
-        if rows.add_line(line) { gathered.add_row(rows, site) }
-
-        // CSV allows this, but it's also the only sign that a flow of 24 was going to be 2400.
-        if not line.ends_with("\n") {
-          warn("{file.text()}: the last line has no line break, so it may have been cut short")
-        }
-      })
-
-      rows.finish()
-    })
+    each_row(file, logs.new_rows(), row => gathered.add_row(row, site))
   }
 
   gathered
@@ -93,6 +108,7 @@ fn days_to_report(options: Options, gathered: Logs, site: Plant) -> (time.Date, 
 fn run(options: Options) {
   site = reading(options.plant, path => plant.parse(io.read_text(path)))
   credits = reading(options.credits, path => table_file.parse(io.read_text(path)))
+  listed = if options.shutdowns is some(file) { read_shutdowns(file, site) } else { TimeSet([]) }
   gathered = read_logs(options.logs, site)
 
   // One of these may be a misspelling.
@@ -105,7 +121,7 @@ fn run(options: Options) {
   basins = gathered.into_basins(site)
   io.with_stdout(
     add => for each_day in calendar.days(first, last, site.time_zone) {
-      rated = day.rate(each_day.date, each_day.period, basins, credits, TimeSet([]))
+      rated = day.rate(each_day.date, each_day.period, basins, credits, listed)
       add(
         if options.summary {
           report.headline(rated, site.time_zone)

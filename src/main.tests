@@ -358,6 +358,119 @@ test "a basin that's copied with its residual sensor is refused" with scenarios 
   })
 }
 
+// A plant for the tests of shutdowns and the required credit. A CT of 15 earns 0.5, and each 30
+// earns 1, up to 3. log.csv starts with the level, temperature and pH at midnight on `start`, and a
+// reading lasts ten days.
+fn with_operation(
+  readings: [Str],
+  stops: [Str] = [],
+  basins: [Text] = [basin_json("tank", least_flow: "20")],
+  start: Str = "2027-01-04",
+  scene: fn(),
+) {
+  plant_text = """
+    \{
+      "time_zone": "America/Chicago",
+      "stale_after_seconds": \{
+        "flow": 864000, "level": 864000, "temperature": 864000, "ph": 864000, "residual": 864000
+      },
+      "basins": [{basins.join(",")}]
+    }
+    """
+  log = """
+    time,sensor,value
+    {start} 00:00,LT-1,4
+    {start} 00:00,TT-1,10
+    {start} 00:00,PH-1,7
+    {readings.join("\n")}
+
+    """
+  scenarios.run(
+    main,
+    autostart: false,
+    files: [
+      ("plant.json", plant_text),
+      ("table.csv", "temperature_c,ph,ct,credit\n10,7,15,0.5\n10,7,30,1\n10,7,60,2\n10,7,90,3\n"),
+      ("log.csv", log),
+      ("stops.csv", "from,until\n{stops.join("\n")}\n"),
+    ],
+    scene,
+  )
+}
+
+const with_stops = "--shutdowns stops.csv log.csv"
+
+test "generous hours, in any order, leave out just the time with no flow" with scenarios {
+  readings = [
+    "2027-01-04 00:00,CL-1,1.2",
+    "2027-01-04 00:00,FT-1,0.01",
+    "2027-01-04 06:00,FT-1,400",
+    "2027-01-04 12:00,FT-1,800",
+    "2027-01-04 22:00,FT-1,0",
+  ]
+  stops = [
+    "2027-01-04 21:30,2027-01-05 06:30",
+    "2027-01-03 21:30,2027-01-04 03:00",
+    "2027-01-04 02:00,2027-01-04 06:30",
+  ]
+  with_operation(readings, stops, scene: () => {
+    expect run_command("{settings} {with_stops}") == CommandResult {
+      stdout: """
+        2027-01-04  credit 1, worst at 12:00:00 CST, no gaps, off for 8:00:00
+
+          basin  flow m³/h  level m  °C  pH  residual mg/L  contact min     CT  credit
+          tank         800        4  10   7            1.2        30.00  36.00       1
+
+          plant  from          until          length  lowest
+          off    00:00:00 CST  06:00:00 CST  6:00:00       -
+          off    22:00:00 CST  end of day    2:00:00       -
+
+
+        """,
+    }
+
+    expect summary("log.csv") == "2027-01-04  credit 0, worst at 00:00:00 CST, 2 gaps\n"
+  })
+}
+
+test "a shutdown that ends in the hour that comes twice is refused" with scenarios {
+  readings = ["2026-11-01 00:00,FT-1,0", "2026-11-01 00:00,CL-1,1.2"]
+  with_operation(
+    readings,
+    ["2026-10-31 22:00,2026-11-01 01:30"],
+    start: "2026-11-01",
+    scene: () => {
+      expect run_command("{settings} {with_stops}") == refusal(
+        `stops.csv: line 2: until "2026-11-01 01:30" comes twice when the clocks go back, so it needs an offset`
+      )
+    },
+  )
+}
+
+test "the list of shutdowns follows a log's rules for its lines" with scenarios {
+  with_example(() => {
+    command = "{settings} --shutdowns stops.csv {example_logs}"
+    expect run_command(command) == refusal("stops.csv: no such file or folder")
+
+    write_file("stops.csv", "")
+    expect run_command(command)
+      == refusal("stops.csv: the first line must name just these columns: from,until")
+
+    write_file("stops.csv", "from,until\n\n2030-01-01 06:00,2030-01-01 06:00\n")
+    expect run_command(command)
+      == refusal(`stops.csv: line 3: until "2030-01-01 06:00" must be after from`)
+
+    write_file("stops.csv", "from,until\n")
+    expect run_command(command) == CommandResult { stdout: example_report }
+
+    write_file("stops.csv", "\u{feff}until,from\r\n2030-01-01 00:00,2020-01-01 00:00")
+    expect run_command(command) == CommandResult {
+      stdout: example_report,
+      stderr: "contact-credit: stops.csv: the last line has no line break, so it may have been cut short\n",
+    }
+  })
+}
+
 test "a wrong command line is refused" with scenarios {
   with_example(() => {
     for (arguments, message) in [
