@@ -14,6 +14,9 @@ pub type Ph = Number where 0 <= it <= 14
 pub type Ct = Number where 0 <= it <= max_ct    // residual times contact time, in mg·min/L
 pub type Credit = Number where 0 <= it <= 1000  // logs of inactivation
 
+// The least that a permit lets the basins earn together.
+pub type RequiredCredit = Number where 0 < it <= 1000, "must be more than 0 and at most 1000"
+
 // What a basin's sensors measure.
 pub table Quantity | label: Str {
   flow             | "flow"

@@ -34,6 +34,12 @@ pub fn steady_basin() -> Basin {
   }
 }
 
+pub fn with_residuals(residuals: [(Int, Measured)]) -> Basin {
+  var basin = steady_basin()
+  basin.sensors.residual = sensor(residuals)
+  basin
+}
+
 // At 10 °C and pH 7, each 40 of CT earns 1 log, up to 3.
 pub fn one_column() -> CreditTable {
   CreditTable([

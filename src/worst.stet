@@ -48,6 +48,24 @@ proof fn credit_holds(basins: [Basin], credits: CreditTable, now: Moment, next: 
   }
 }
 
+// Returns the plant's credit at `now`, and a moment up to which it holds.
+pub fn steady_credit(
+  basins: [Basin],
+  credits: CreditTable,
+  now: Moment,
+  limit: Moment,
+) -> (Number, Moment) {
+  proved require now < limit
+  claim now < result.1 <= limit
+  claim every later: Moment {
+    if now <= later < result.1 { earned(basins, credits, later) == result.0.units }
+  }
+
+  next = next_change(basins, now, limit)
+  proof credit_holds(basins, credits, now, next)
+  (plant_credit(basins, credits, now), next)
+}
+
 // Whether it's what the basins earned together at one moment of the period that isn't off, no such
 // moment was worse, and of those that tie, it's the first.
 pub spec fn Worst.is_of(
@@ -94,10 +112,9 @@ pub fn worst_moment(basins: [Basin], credits: CreditTable, period: Period, off: 
 
     var next = off.next_change(now, period.until)
     if not off.has(now) {
-      credit = plant_credit(basins, credits, now)
+      (credit, until) = steady_credit(basins, credits, now, next)
       if not (worst is some(found) and found.credit <= credit) { worst = Worst { at: now, credit } }
-      next = next_change(basins, now, next)
-      proof credit_holds(basins, credits, now, next)
+      next = until
     }
 
     now = next

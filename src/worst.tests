@@ -1,12 +1,5 @@
-import ./measured { Measured }
-import ./samples { minute, minutes, one_column, sensor, steady_basin }
+import ./samples { minute, minutes, one_column, steady_basin, with_residuals }
 import ./series { Reading, Series }
-
-fn with_residuals(residuals: [(Int, Measured)]) -> Basin {
-  var basin = steady_basin()
-  basin.sensors.residual = sensor(residuals)
-  basin
-}
 
 fn worst_of(basins: [Basin], from: Int, until: Int, off: [Period] = []) -> Worst? {
   worst_moment(basins, one_column(), minutes(from, until), TimeSet(off))
