@@ -4,8 +4,9 @@ import ./basin { Basin, Outcome }
 import ./credit_table { CreditTable }
 import ./gaps { Gap }
 import ./period { Period }
-import ./quantities { Number, PerQuantity }
+import ./quantities { Number, PerQuantity, RequiredCredit }
 import ./series { Status }
+import ./shortfalls { Shortfall }
 import ./shutdowns
 import ./time_set { TimeSet }
 import ./worst { Worst }
@@ -17,7 +18,11 @@ pub data Day {
   basins: List<BasinState>,  // as they were at the worst moment, if there was one
   gaps: List<BasinGaps>,
   off: TimeSet,
+  verdict: Verdict?,  // none if no credit is required
+  shortfalls: List<Shortfall>,
 }
+
+pub type Verdict = met | short | off
 
 pub data BasinGaps { name: Text, gaps: List<Gap> }
 
@@ -50,12 +55,30 @@ spec fn is_shown_time(shown: Number?, basin: Basin, moment: Moment) -> Bool {
   }
 }
 
+// A day is short if any moment is, off if it's wholly off, and otherwise met.
+spec fn Verdict.is_of(
+  self,
+  basins: [Basin],
+  credits: CreditTable,
+  period: Period,
+  off: TimeSet,
+  required: RequiredCredit,
+) -> Bool {
+  (self is :short) == (any moment: Moment {
+    period.has(moment) and shortfalls.is_short(basins, credits, off, required, moment)
+  })
+    and (self is :off) == every moment: Moment {
+      if period.has(moment) { off.has(moment) }
+    }
+}
+
 pub fn rate(
   date: time.Date,
   period: Period,
   basins: [Basin],
   credits: CreditTable,
   listed: TimeSet,
+  requirement: RequiredCredit?,
 ) -> Day {
   claim result.date == date and result.period == period
   claim every moment: Moment {
@@ -84,8 +107,17 @@ pub fn rate(
       and gaps.are_exact(result.gaps[at].gaps, basin, credits, period, result.off)
   }
 
+  // With a requirement, the day has a verdict, and all its short time is listed.
+  claim match requirement {
+    some(required) => result.verdict is some(verdict)
+      and verdict.is_of(basins, credits, period, result.off, required)
+      and shortfalls.are_exact(result.shortfalls, basins, credits, period, result.off, required)
+    none => result.verdict is none and result.shortfalls.is_empty()
+  }
+
   off = shutdowns.off_time(basins, listed, period)
   lowest = worst.worst_moment(basins, credits, period, off)
+  verdict = requirement.map(required => judge(lowest, required))
   Day {
     date,
     period,
@@ -96,7 +128,18 @@ pub fn rate(
       gaps: gaps.find(basin, credits, period, off),
     }),
     off,
+    verdict,
+    shortfalls: if verdict is some(:short) and requirement is some(required) {
+      shortfalls.find(basins, credits, period, off, required)
+    } else {
+      []
+    },
   }
+}
+
+fn judge(lowest: Worst?, required: RequiredCredit) -> Verdict {
+  found = lowest else return :off
+  if found.credit < required { :short } else { :met }
 }
 
 fn states_at(basins: [Basin], credits: CreditTable, now: Moment) -> List<BasinState> {
@@ -116,23 +159,24 @@ pub proof fn raising_a_least_flow_only_helps_by_turning_listed_time_off(
   raised: [Basin],
   credits: CreditTable,
   listed: TimeSet,
+  requirement: RequiredCredit?,
 ) {
   require raised.size == basins.size
   require every at, basin in basins { basin.is_raised_to(raised[at]) }
 
   // The day is no better, unless its old worst moment was listed and is now off.
-  claim if rate(date, period, basins, credits, listed).worst is some(before) {
+  claim if rate(date, period, basins, credits, listed, requirement).worst is some(before) {
     (listed.has(before.at) and shutdowns.is_off(raised, listed, before.at))
-      or (rate(date, period, raised, credits, listed).worst is some(after)
+      or (rate(date, period, raised, credits, listed, requirement).worst is some(after)
         and after.credit <= before.credit)
   }
 
   // A day that was wholly off stays so.
-  claim if rate(date, period, basins, credits, listed).worst is none {
-    rate(date, period, raised, credits, listed).worst is none
+  claim if rate(date, period, basins, credits, listed, requirement).worst is none {
+    rate(date, period, raised, credits, listed, requirement).worst is none
   }
 
-  if rate(date, period, basins, credits, listed).worst is some(before) {
+  if rate(date, period, basins, credits, listed, requirement).worst is some(before) {
     // The day's old worst moment is no better now.
     moment = before.at
     prove every at in 0..basins.size {

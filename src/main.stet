@@ -121,7 +121,8 @@ fn run(options: Options) {
   basins = gathered.into_basins(site)
   io.with_stdout(
     add => for each_day in calendar.days(first, last, site.time_zone) {
-      rated = day.rate(each_day.date, each_day.period, basins, credits, listed)
+      rated =
+        day.rate(each_day.date, each_day.period, basins, credits, listed, site.required_credit)
       add(
         if options.summary {
           report.headline(rated, site.time_zone)

@@ -366,11 +366,13 @@ fn with_operation(
   stops: [Str] = [],
   basins: [Text] = [basin_json("tank", least_flow: "20")],
   start: Str = "2027-01-04",
+  required: Str = "",
   scene: fn(),
 ) {
+  field = if required.is_empty() { "" } else { "\"required_credit\": {required}," }
   plant_text = """
     \{
-      "time_zone": "America/Chicago",
+      "time_zone": "America/Chicago", {field}
       "stale_after_seconds": \{
         "flow": 864000, "level": 864000, "temperature": 864000, "ph": 864000, "residual": 864000
       },
@@ -468,6 +470,14 @@ test "the list of shutdowns follows a log's rules for its lines" with scenarios 
       stdout: example_report,
       stderr: "contact-credit: stops.csv: the last line has no line break, so it may have been cut short\n",
     }
+  })
+}
+
+test "a required credit of 0 is refused" with scenarios {
+  readings = ["2027-01-04 00:00,FT-1,800", "2027-01-04 00:00,CL-1,1.2"]
+  with_operation(readings, required: "0", scene: () => {
+    expect run_command("{settings} log.csv")
+      == refusal(`plant.json: "required_credit": must be more than 0 and at most 1000`)
   })
 }
 

@@ -4,18 +4,22 @@ import tzdata
 import zone
 import ./contact { BafflingFactor, Length, Tank }
 import ./input { BadInput }
-import ./quantities { Flow, PerQuantity, Quantity }
+import ./quantities { Flow, PerQuantity, Quantity, RequiredCredit }
 
 type Name = Text
   where not it.is_empty() and it == it.trim(), "can't be blank or have spaces around it"
 
 type Seconds = Int where it >= 1
 
-data PlantFile is Json {
+data PlantFile {
   time_zone: Text,
+  required_credit: RequiredCredit?,
   stale_after_seconds: PerQuantity<Seconds>,
   basins: List<BasinEntry>,
 }
+
+// A required credit of null is refused, or else it would quietly turn off the check.
+PlantFile is Json { null_is_none = false }
 
 data BasinEntry {
   name: Name,
@@ -34,6 +38,7 @@ pub data SensorPlan { quantity: Quantity, stale_after: Duration }
 // `sensors` has every sensor that a basin names.
 pub type Plant {
   pub readonly time_zone: zone.Zone,
+  pub readonly required_credit: RequiredCredit?,
   pub readonly basins: List<BasinPlan>,
   pub readonly sensors: Map<Text, SensorPlan>,
 }
@@ -75,7 +80,7 @@ pub fn parse(text: Str) -> Plant {
     })
   }
 
-  Plant { time_zone, basins, sensors: file.sensors() }
+  Plant { time_zone, required_credit: file.required_credit, basins, sensors: file.sensors() }
 }
 
 fn BasinEntry.tank(self) -> Tank {

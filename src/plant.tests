@@ -62,6 +62,24 @@ test "any other least flow is refused by name" {
     .starts_with(`"basins[0].least_flow_m3h": `)
 }
 
+fn requiring(value: Str) -> Text { "\"required_credit\": {value}, \"basins\"" }
+
+test "a required credit is optional, and is above 0 and up to 1000 with up to six places" {
+  (value, expected) =
+    each(("0.000001", RequiredCredit(0.000001)), ("1.5", 1.5), (`"1.5"`, 1.5), ("1000", 1000))
+  expect parse(example.replace(`"basins"`, requiring(value))).required_credit == expected
+  expect parse(example).required_credit is none
+}
+
+test "any other required credit is refused by name" {
+  value = each("0", "-1", "1000.000001", "1e400", "1.0000001", "1e-7", "null", `""`, "true", "[2]")
+  expect problem(`"basins"`, requiring(value)).starts_with(`"required_credit": `)
+}
+
+test "a dimension that a basin doesn't use may be null" {
+  expect problem(`"diameter_m"`, `"length_m": null, "diameter_m"`) == "none"
+}
+
 // Three basins share their other four sensors.
 test "a plant is refused just if two of its basins name one residual sensor" {
   residuals = [each("A", "B", "C"), each("A", "B", "C"), each("A", "B", "C")]

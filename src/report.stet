@@ -16,10 +16,15 @@ pub fn headline(day: Day, time_zone: zone.Zone) -> Text {
   var line =
     "{day.date}  credit {plain(worst.credit)}, worst at {clock(worst.at, time_zone)}, {gaps}"
   if not day.off.periods.is_empty() { line.add(", off for {length(day.off.length())}") }
+  if day.verdict is some(:met) { line.add(", met") }
+  if day.verdict is some(:short) {
+    line.add(", short for {length(day.shortfalls.sum(shortfall => shortfall.period.length()))}")
+  }
+
   "{line}\n"
 }
 
-// The headline, each basin at the worst moment, the gaps, and when the plant was off.
+// The headline, each basin at the worst moment, the gaps, and when the plant was off or short.
 pub fn full(day: Day, time_zone: zone.Zone) -> Text {
   var text = "{headline(day, time_zone)}\n"
   if day.worst is not none { text.add("{indent(basin_table(day))}\n") }
@@ -27,7 +32,10 @@ pub fn full(day: Day, time_zone: zone.Zone) -> Text {
     text.add("{indent(gap_table(day, time_zone))}\n")
   }
 
-  if not day.off.periods.is_empty() { text.add("{indent(plant_table(day, time_zone))}\n") }
+  if not (day.off.periods.is_empty() and day.shortfalls.is_empty()) {
+    text.add("{indent(plant_table(day, time_zone))}\n")
+  }
+
   text
 }
 
@@ -71,8 +79,17 @@ fn gap_table(day: Day, time_zone: zone.Zone) -> Text {
 }
 
 fn plant_table(day: Day, time_zone: zone.Zone) -> Text {
+  var stretches = List<(Text, Period, Text)>()
+  for period in day.off.periods { stretches.push(("off", period, "-")) }
+  for shortfall in day.shortfalls {
+    stretches.push(("short", shortfall.period, plain(shortfall.worst.credit)))
+  }
+
   var rows: List<List<Text>> = [["plant", "from", "until", "length", "lowest"]]
-  for period in day.off.periods { rows.push(period_row("off", period, "-", day, time_zone)) }
+  for (state, period, lowest) in stretches.sorted_by(((_, period, _)) => period.from) {
+    rows.push(period_row(state, period, lowest, day, time_zone))
+  }
+
   unicode.format_table(rows, [:left, :left, :left, :right, :right])
 }
 

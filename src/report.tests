@@ -1,14 +1,15 @@
 import time
 import ./basin { Basin }
 import ./day
+import ./quantities { RequiredCredit }
 import ./samples { minute, minutes, one_column, sensor, steady_basin }
 import ./time_set { TimeSet }
 
 // The day is cut down to its first hour, which the samples cover.
-fn report_of(basins: [Basin], listed: [Period] = []) -> Text {
+fn report_of(basins: [Basin], listed: [Period] = [], required: RequiredCredit? = none) -> Text {
   period = Period { from: minute(0), until: minute(60) }
   full(
-    day.rate(time.date(minute(0)), period, basins, one_column(), TimeSet(listed)),
+    day.rate(time.date(minute(0)), period, basins, one_column(), TimeSet(listed), required),
     zone.Zone.new_utc(),
   )
 }
@@ -72,6 +73,30 @@ test "a day that's wholly off has no credit and no table of basins" {
 
       plant  from          until        length  lowest
       off    00:00:00 UTC  end of day  1:00:00       -
+
+
+    """
+}
+
+test "a day that reaches the required credit is met" {
+  expect report_of([steady_basin()], required: 1)
+    == report_of([steady_basin()]).replace("no gaps", "no gaps, met")
+}
+
+test "off and short time are listed together, in time order" {
+  var basin = steady_basin()
+  basin.sensors.flow = sensor([(0, 600), (10, 0), (20, 600), (30, 300), (45, 600)])
+  expect report_of([basin], listed: [minutes(5, 25)], required: 1.5) == """
+    1970-01-01  credit 1, worst at 00:00:00 UTC, no gaps, off for 0:10:00, short for 0:35:00
+
+      basin      flow m³/h  level m  °C  pH  residual mg/L  contact min     CT  credit
+      clearwell        600        4  10   7              1        40.00  40.00       1
+
+      plant  from          until          length  lowest
+      short  00:00:00 UTC  00:10:00 UTC  0:10:00       1
+      off    00:10:00 UTC  00:20:00 UTC  0:10:00       -
+      short  00:20:00 UTC  00:30:00 UTC  0:10:00       1
+      short  00:45:00 UTC  end of day    0:15:00       1
 
 
     """
