@@ -14,6 +14,7 @@ import ./plant { Plant }
 import ./report
 import ./shutdown_file
 import ./table_file
+import ./tally { Tally }
 import ./time_set { TimeSet }
 
 // Reports each day's disinfection credit at its worst moment, and the gaps in the logs.
@@ -105,7 +106,7 @@ fn days_to_report(options: Options, gathered: Logs, site: Plant) -> (time.Date, 
   (options.from else earliest, options.to else latest)
 }
 
-fn run(options: Options) {
+fn run(options: Options) -> Tally {
   site = reading(options.plant, path => plant.parse(io.read_text(path)))
   credits = reading(options.credits, path => table_file.parse(io.read_text(path)))
   listed = if options.shutdowns is some(file) { read_shutdowns(file, site) } else { TimeSet([]) }
@@ -119,10 +120,12 @@ fn run(options: Options) {
 
   (first, last) = days_to_report(options, gathered, site)
   basins = gathered.into_basins(site)
-  io.with_stdout(
-    add => for each_day in calendar.days(first, last, site.time_zone) {
+  var tally = Tally()
+  io.with_stdout(add => {
+    for each_day in calendar.days(first, last, site.time_zone) {
       rated =
         day.rate(each_day.date, each_day.period, basins, credits, listed, site.required_credit)
+      tally.add(rated)
       add(
         if options.summary {
           report.headline(rated, site.time_zone)
@@ -131,9 +134,13 @@ fn run(options: Options) {
         }
       )
     }
-  ) catch e {
+
+    if site.required_credit is some(required) { add(report.last_line(required, tally)) }
+  }) catch e {
     fail Failure.output_lost("the report is incomplete: {e}")
   }
+
+  tally
 }
 
 fn report_error(exit_code: u8, message: Str) -> u8 {
@@ -145,12 +152,12 @@ fn main() -> u8 {
     return cli.report(e)
   }
 
-  run(options) catch failure {
+  tally = run(options) catch failure {
     return match failure {
       :bad_input(message) => report_error(2, message)
       :output_lost(message) => report_error(3, message)
     }
   }
 
-  0
+  if tally.count(:short) > 0 { 1 } else { 0 }
 }

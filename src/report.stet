@@ -1,12 +1,13 @@
-// Writes a day's report as text.
+// Writes the report as text.
 import decimal
 import unicode
 import zone
 import ./basin { Cause }
-import ./day { BasinState, Day }
+import ./day { BasinState, Day, Verdict }
 import ./period { Period }
-import ./quantities { Number, Quantity, plain }
+import ./quantities { Number, Quantity, RequiredCredit, plain }
 import ./series { Status }
+import ./tally { Tally }
 
 pub fn headline(day: Day, time_zone: zone.Zone) -> Text {
   gap_count = day.gaps.sum(basin => basin.gaps.size)
@@ -37,6 +38,17 @@ pub fn full(day: Day, time_zone: zone.Zone) -> Text {
   }
 
   text
+}
+
+pub fn last_line(required: RequiredCredit, tally: Tally) -> Text {
+  counts = Verdict.all.map(verdict => "{tally.count(verdict)} {verdict.name}").join(", ")
+  var line = "required {plain(required)}: {counts}"
+  short_time = tally.short_time()
+  if short_time.longest() is some(longest) {
+    line.add("; short for {length(short_time.length())} in all, {length(longest)} at longest")
+  }
+
+  "{line}\n"
 }
 
 fn basin_table(day: Day) -> Text {

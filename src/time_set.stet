@@ -40,6 +40,8 @@ pub fn TimeSet.new(given: [Period]) -> TimeSet {
 
 pub fn TimeSet.length(self) -> Duration { @periods.sum(period => period.length()) }
 
+pub fn TimeSet.longest(self) -> Duration? { @periods.map(period => period.length()).max() }
+
 fn TimeSet.count_ended(self, now: Moment) -> Int {
   claim 0 <= result <= @periods.size
   claim every at, period in @periods { (at < result) == (period.until <= now) }
