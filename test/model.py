@@ -19,7 +19,7 @@ from itertools import groupby
 
 STEP = timedelta(minutes=15)
 # A zone's clocks change at step 0, which is `change` in UTC, from one offset in hours and its name
-# to another. The logs run from a day before that to a day after.
+# to another. The logs start about a day before that, and end up to three days after.
 ClockChange = namedtuple("ClockChange", "time_zone change before after")
 CLOCK_CHANGES = [
     ClockChange("America/Chicago", "2026-11-01 07:00", (-5, "CDT"), (-6, "CST")),
@@ -29,7 +29,7 @@ CLOCK_CHANGES = [
     ClockChange("Australia/Lord_Howe", "2025-04-05 15:00", (11, "+11"), (10.5, "+1030")),
     ClockChange("Pacific/Apia", "2011-12-30 10:00", (-10, "-10"), (14, "+14")),  # skips a date
 ]
-ALL_STEPS = range(-300, 300)
+ALL_STEPS = range(-300, 400)
 
 LABELS = {"flow": "flow", "level": "level", "temperature": "temperature", "ph": "pH",
           "residual": "residual"}
@@ -172,10 +172,8 @@ def rate(basin, area, table, now):
     return unrated._replace(ct=ct, credit=credit)
 
 
-def rate_both_ways(plant, basin, table, logs, step):
+def rate_both_ways(basin, table, logged):
     """Returns the rounded rating, having checked that it's no better than the exact one."""
-    logged = {quantity: sensor_value(logs[name], quantity, plant["stale_after_seconds"][quantity], step)
-              for quantity, name in basin["sensors"].items()}
     used = {quantity: value if isinstance(value, str) else round_reading(value, quantity, basin)
             for quantity, value in logged.items()}
     exact = rate(basin, floor_area(basin, PI), table, logged)
@@ -185,36 +183,97 @@ def rate_both_ways(plant, basin, table, logs, step):
     return rounded
 
 
+def rate_steps(plant, basin, table, logs, steps):
+    """Returns each step's rating. A run of steps with the same readings is rated once, to save time."""
+    def readings_at(step):
+        return {quantity: sensor_value(logs[name], quantity, plant["stale_after_seconds"][quantity], step)
+                for quantity, name in basin["sensors"].items()}
+
+    ratings = {}
+    for logged, run in groupby(steps, readings_at):
+        ratings.update(dict.fromkeys(run, rate_both_ways(basin, table, logged)))
+    return ratings
+
+
 def basin_cells(rating):
     worked_out = ["-" if number is None else round_down(number, Fraction(1, 100))
                   for number in (rating.minutes, rating.ct)]
     return *(rating.readings[quantity] for quantity in LABELS), *worked_out, rating.credit
 
 
-def expected_report(calendar, plant, table, written, dates):
+def is_off(plant, logs, stops, step):
+    flows = [(sensor_value(logs[basin["sensors"]["flow"]], "flow", plant["stale_after_seconds"]["flow"], step),
+              least_flow(basin)) for basin in plant["basins"]]
+    return any(start <= step < until for (start, _), (until, _) in stops or []) and all(
+        not isinstance(flow, str) and (flow == 0 or flow < least) for flow, least in flows)
+
+
+def length(step_count):
+    return f"{step_count // 4}:{step_count % 4 * 15:02}:00"
+
+
+def runs(steps, kind_of):
+    """Returns each unbroken run of steps that have a kind, with that kind."""
+    return [(kind, list(run)) for kind, run in groupby(steps, kind_of) if kind]
+
+
+def expected_day(calendar, plant, table, logs, stops, date):
+    """Returns the day's lines, its verdict and its short steps."""
+    steps, clock = calendar.days[date], calendar.clock
+    required = Fraction(str(plant.get("required_credit", 0)))
+    rated = {basin["name"]: rate_steps(plant, basin, table, logs, steps) for basin in plant["basins"]}
+    off = [step for step in steps if is_off(plant, logs, stops, step)]
+    totals = {step: sum(each[step].credit for each in rated.values()) for step in steps if step not in off}
+    short = [step for step, total in totals.items() if total < required]
+    verdict = "short" if short else "met" if totals else "off"
+
+    def times(run):
+        return clock(run[0]), "end of day" if run[-1] == steps[-1] else clock(run[-1] + 1), length(len(run))
+
+    def gap_cause(rating, step):
+        return None if rating.cause == "no flow" and step in off else rating.cause
+
+    gaps = [("gap", name, *times(run), cause) for name, each in rated.items()
+            for cause, run in runs(steps, lambda step: gap_cause(each[step], step))]
+    stretches = [(state, *times(run), "-" if state == "off" else min(totals[step] for step in run))
+                 for state, run in runs(steps, lambda step: "off" if step in off else step in short and "short")]
+    ending = {0: "no gaps", 1: "1 gap"}.get(len(gaps), f"{len(gaps)} gaps")
+    if not totals:
+        return [("off day", date, ending), *gaps, *stretches], verdict, short
+
+    if off:
+        ending += f", off for {length(len(off))}"
+    if required:
+        ending += f", short for {length(len(short))}" if short else ", met"
+    total, worst = min((total, step) for step, total in totals.items())
+    basins = [("basin", name, *basin_cells(each[worst])) for name, each in rated.items()]
+    return [("day", date, total, clock(worst), ending), *basins, *gaps, *stretches], verdict, short
+
+
+def expected_report(calendar, plant, table, written, dates, stops):
+    """Returns the exit code and the lines."""
     logs = {name: read_log(calendar, lines) for name, lines in written.items()}
     logged_dates = [calendar.date(at) for readings in logs.values() for at, _ in readings]
     first, last = dates or (min(logged_dates), max(logged_dates))
-    clock, lines = calendar.clock, []
-    for date, steps in calendar.days.items():
-        if not first <= date <= last:
-            continue
-        rated = {basin["name"]: {step: rate_both_ways(plant, basin, table, logs, step) for step in steps}
-                 for basin in plant["basins"]}
-        total, worst = min((sum(each[step].credit for each in rated.values()), step) for step in steps)
-        gaps = []
-        for name, each in rated.items():
-            for cause, run in groupby(steps, lambda step: each[step].cause):
-                run = list(run)
-                until = "end of day" if run[-1] == steps[-1] else clock(run[-1] + 1)
-                length = f"{len(run) // 4}:{len(run) % 4 * 15:02}:00"
-                if cause:
-                    gaps.append(("gap", name, clock(run[0]), until, length, cause))
-        gap_count = {0: "no gaps", 1: "1 gap"}.get(len(gaps), f"{len(gaps)} gaps")
-        lines.append(("day", date, total, clock(worst), gap_count))
-        lines += [("basin", name, *basin_cells(each[worst])) for name, each in rated.items()]
-        lines += gaps
-    return lines
+    lines, verdicts, short = [], Counter(), set()
+    for date in calendar.days:
+        if first <= date <= last:
+            day_lines, verdict, day_short = expected_day(calendar, plant, table, logs, stops, date)
+            lines += day_lines
+            verdicts[verdict] += 1
+            short.update(day_short)
+
+    if "required_credit" in plant:
+        ending = f"{verdicts['met']} met, {verdicts['short']} short, {verdicts['off']} off"
+        if short:
+            longest = max(len(run) for _, run in runs(ALL_STEPS, lambda step: step in short))
+            ending += f"; short for {length(len(short))} in all, {length(longest)} at longest"
+        lines.append(("required", Fraction(str(plant["required_credit"])), ending))
+    return (1 if short else 0), lines
+
+
+def read_cell(cell):
+    return Fraction(cell) if cell[-1].isdigit() else cell
 
 
 def read_report(text):
@@ -223,11 +282,16 @@ def read_report(text):
         cells = re.split(r"\s{2,}", line.strip())
         if headline := re.fullmatch(r"(\S+)  credit (\S+), worst at (\S+ \S+), (.*)", line):
             lines.append(("day", headline[1], Fraction(headline[2]), headline[3], headline[4]))
-        elif cells[0] in ("", "basin", "gap in"):
+        elif headline := re.fullmatch(r"(\S+)  off all day, (.*)", line):
+            lines.append(("off day", headline[1], headline[2]))
+        elif tally := re.fullmatch(r"required (\S+): (.*)", line):
+            lines.append(("required", Fraction(tally[1]), tally[2]))
+        elif cells[0] in ("", "basin", "gap in", "plant"):
             continue
+        elif cells[0] in ("off", "short"):
+            lines.append((*cells[:-1], read_cell(cells[-1])))
         elif len(cells) == 9:
-            lines.append(("basin", cells[0], *(Fraction(cell) if cell[-1].isdigit() else cell
-                                               for cell in cells[1:])))
+            lines.append(("basin", cells[0], *map(read_cell, cells[1:])))
         else:
             lines.append(("gap", *cells))
     return lines
@@ -268,7 +332,33 @@ def random_case(rng):
     return calendar, plant, table, logs, dates
 
 
-def run_program(rng, calendar, plant, table, logs, dates):
+def add_operation(rng, calendar, plant, logs):
+    """Stops the plant now and then, and may give it a requirement. Returns the listed shutdowns."""
+    def written(step):
+        comes_twice = len(calendar.steps_showing[calendar.wall_time(step)]) > 1
+        return step, rng.choice(["offset", "utc"] if comes_twice else ["wall", "offset", "utc"])
+
+    if required := rng.choice([None, 0.25, 0.25, 0.250001, 0.5, 0.75, 1, 3]):
+        plant["required_credit"] = required
+
+    if rng.random() < 0.7:  # so that days are often met
+        plant["stale_after_seconds"] = dict.fromkeys(LABELS, STEP.seconds * 300)
+
+    stops = []
+    idle = rng.choice([["0"], ["0"], ["0", "0.01", "49.9999999", "50", "0.0000001", "Bad"]])
+    for _ in range(rng.randint(0, 4)):
+        start = rng.randint(-140, 40)
+        until = start + rng.choice([1, 4, 12, 32, 200, 200])
+        stops.append((written(start - rng.randint(0, 4)), written(until + rng.randint(0, 4))))
+        for name in logs:
+            if name.startswith("flow") and rng.random() < 0.9:
+                logs[name] = [line for line in logs[name] if not start <= line[0] < until] + [
+                    (step, "utc", rng.choice(idle)) for step in range(start, until, rng.choice([8, 8, 36]))
+                ] + [(until + rng.choice([0, 0, 6]), "utc", "600")]
+    return rng.choice([stops, stops, stops, None])
+
+
+def run_program(rng, calendar, plant, table, logs, dates, stops):
     rows = [f"{calendar.write(step, style)},{name},{text}"
             for name, readings in logs.items() for step, style, text in readings]
     rng.shuffle(rows)
@@ -278,6 +368,8 @@ def run_program(rng, calendar, plant, table, logs, dates):
                                                        for row in table],
         "a.csv": ["time,sensor,value"] + rows[::2],
         "b.csv": ["time,sensor,value"] + rows[1::2],
+        "stops.csv": ["from,until"] + [f"{calendar.write(*start)},{calendar.write(*until)}"
+                                       for start, until in stops or []],
     }
     for name, lines in files.items():
         with open(name, "w") as file:
@@ -285,27 +377,37 @@ def run_program(rng, calendar, plant, table, logs, dates):
     arguments = "--plant plant.json --table table.csv a.csv b.csv"
     if dates:
         arguments += f" --from {dates[0]} --to {dates[1]}"
-    return subprocess.check_output([os.environ["PROGRAM"], *arguments.split()], encoding="utf-8")
+    if stops is not None:
+        arguments += " --shutdowns stops.csv"
+    ran = subprocess.run([os.environ["PROGRAM"], *arguments.split()], stdout=subprocess.PIPE, encoding="utf-8")
+    return ran.returncode, read_report(ran.stdout)
 
 
 CALENDARS = [Calendar(clock_change) for clock_change in CLOCK_CHANGES]
 seen = Counter()
-for seed in range(200):
+for seed in range(400):
     rng = random.Random(seed)
     case = random_case(rng)
-    expected, actual = expected_report(*case), read_report(run_program(rng, *case))
-    assert actual == expected, f"seed {seed}: expected {expected}, but got {actual}"
+    calendar, plant, _, logs, _ = case
+    stops = add_operation(rng, calendar, plant, logs) if seed >= 200 else None
+    (exit_code, expected), actual = expected_report(*case, stops), run_program(rng, *case, stops)
+    assert actual == (exit_code, expected), f"seed {seed}: expected {exit_code, expected}, but got {actual}"
     seen["days with credit"] += sum(line[0] == "day" and line[2] > 0 for line in expected)
-    round_basins = {basin["name"] for basin in case[1]["basins"] if "diameter_m" in basin}
+    round_basins = {basin["name"] for basin in plant["basins"] if "diameter_m" in basin}
     seen["round basins with credit"] += sum(line[0] == "basin" and line[1] in round_basins and line[-1] > 0
                                             for line in expected)
     seen["flows just below the least"] += sum(
         line[0] == "basin" and line[2] == Fraction("599.999999") for line in expected)
-    seen[case[0].time_zone] += 1
+    seen[calendar.time_zone] += 1
+    seen.update(line[0] for line in expected if line[0] in ("off day", "off", "short"))
+    seen["days met though partly off"] += sum(
+        line[0] == "day" and "off for" in line[-1] and line[-1].endswith("met") for line in expected)
+    seen["short until midnight"] += sum(line[0] == "short" and line[2] == "end of day" for line in expected)
     seen.update(word for line in expected if line[0] == "gap" for word in re.findall(r"\w+", line[-1]))
 
 # The cases would show little if every day earned nothing, or if a kind of gap never came up.
 for kind in ["days with credit", "round basins with credit", "missing", "stale", "invalid", "conflicting",
-             "ambiguous", "no", "depth", "table", "flows just below the least",
+             "ambiguous", "no", "depth", "table", "flows just below the least", "off day", "off",
+             "short", "days met though partly off", "short until midnight",
              *(each.time_zone for each in CALENDARS)]:
     assert seen[kind] >= 20, f"only {seen[kind]} of {kind}"

@@ -2,18 +2,22 @@
 """Runs the built program on a year of readings: 7.9 million, from 15 sensors on three basins.
 
 No two sensors share a timestamp. One residual dips for a single reading, and another goes silent.
+The flow stops for one hour. It's run twice: plainly, and with nightly shutdowns and a requirement.
 """
 import json
 import os
+import re
 import subprocess
 from datetime import date, timedelta
 
 VALUES = {"flow": 600, "level": 4, "temperature": 12, "ph": 7.2, "residual": 1.5}
 basins = [{"name": name, "length_m": 20, "width_m": 10, "depth_m": 5, "baffling_factor": 0.5,
            "sensors": {quantity: f"{name}-{quantity}" for quantity in VALUES}} for name in "abc"]
+plant = {"time_zone": "UTC", "basins": basins, "stale_after_seconds": dict.fromkeys(VALUES, 300)}
 with open("plant.json", "w") as file:
-    json.dump({"time_zone": "UTC", "basins": basins,
-               "stale_after_seconds": dict.fromkeys(VALUES, 300)}, file)
+    json.dump(plant, file)
+with open("permit.json", "w") as file:
+    json.dump({**plant, "required_credit": 6}, file)
 
 # The usual CT is 60, which earns 2 in each basin.
 with open("table.csv", "w") as file:
@@ -28,6 +32,7 @@ days = [str(date(2026, 1, 1) + timedelta(days=count)) for count in range(-1, 365
 expected = {day: "credit 6, worst at 00:00:00 UTC, no gaps" for day in days[1:]}
 expected["2026-03-03"] = "credit 5, worst at 13:37:04 UTC, no gaps"
 expected["2026-09-09"] = "credit 4, worst at 10:04:14 UTC, 1 gap"
+expected["2026-11-11"] = "credit 0, worst at 22:00:10 UTC, 3 gaps"
 
 with open("log.csv", "w") as file:
     file.write("time,sensor,value\n")
@@ -38,8 +43,35 @@ with open("log.csv", "w") as file:
         if day == "2026-09-09":
             rows = "".join(row for row in rows.splitlines(keepends=True)
                            if not (row.startswith("DATE 10:") and "c-residual" in row))
+        if day == "2026-11-11":
+            rows = re.sub(r"(DATE 22:.*-flow),600", r"\1,0", rows)
         file.write(rows.replace("DATE", day))
 
-arguments = "--plant plant.json --table table.csv --summary --from 2026-01-01 log.csv"
-report = subprocess.check_output([os.environ["PROGRAM"], *arguments.split()], encoding="utf-8")
-assert report.splitlines() == [f"{day}  {line}" for day, line in expected.items()], report
+with open("stops.csv", "w") as file:
+    file.write("from,until\n")
+    file.writelines(f"{day} 21:00,{next_day} 07:00\n" for day, next_day in zip(days, days[1:]))
+
+# The three meters stop five seconds apart, and the plant is off only while all of them show no flow.
+judged = {day: f"{line}, met" for day, line in expected.items()}
+judged["2026-03-03"] = f"{expected['2026-03-03']}, short for 0:01:00"
+judged["2026-09-09"] = f"{expected['2026-09-09']}, short for 0:56:00"
+judged["2026-11-11"] = "credit 2, worst at 22:00:05 UTC, 4 gaps, off for 0:59:50, short for 0:00:20"
+tally = "required 6: 362 met, 3 short, 0 off; short for 0:57:20 in all, 0:56:00 at longest"
+
+
+def start(arguments):
+    arguments += " --table table.csv --summary --from 2026-01-01 log.csv"
+    return subprocess.Popen([os.environ["PROGRAM"], *arguments.split()], stdout=subprocess.PIPE, encoding="utf-8")
+
+
+def finish(process):
+    return process.communicate()[0].splitlines(), process.returncode
+
+
+def lines(by_day):
+    return [f"{day}  {line}" for day, line in by_day.items()]
+
+
+plain, full = map(finish, [start("--plant plant.json"), start("--plant permit.json --shutdowns stops.csv")])
+assert plain == (lines(expected), 0), plain
+assert full == (lines(judged) + [tally], 1), full
