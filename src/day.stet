@@ -3,6 +3,7 @@ import time
 import ./basin { Basin, Outcome }
 import ./credit_table { CreditTable }
 import ./gaps { Gap }
+import ./measured
 import ./period { Period }
 import ./quantities { Number, PerQuantity, RequiredCredit }
 import ./series { Status }
@@ -149,6 +150,39 @@ fn states_at(basins: [Basin], credits: CreditTable, now: Moment) -> List<BasinSt
     contact_minutes: contact_minutes(basin, now),
     outcome: basin.outcome(credits, now),
   })
+}
+
+// What must never happen, whatever the rules for off time and verdicts say: that water went out
+// with too little credit, and the day doesn't own up to it.
+pub proof fn a_moment_counts_unless_listed_and_every_meter_showed_no_flow(
+  date: time.Date,
+  period: Period,
+  basins: [Basin],
+  credits: CreditTable,
+  listed: TimeSet,
+  requirement: RequiredCredit?,
+  moment: Moment,
+) {
+  require period.has(moment)
+  require not listed.has(moment) or any basin in basins { may_have_flowed(basin, moment) }
+
+  claim rate(date, period, basins, credits, listed, requirement).worst is some(lowest)
+    and lowest.credit.units <= worst.earned(basins, credits, moment)
+  claim if requirement is some(required)
+      and worst.earned(basins, credits, moment) < required.units {
+    rate(date, period, basins, credits, listed, requirement).verdict is some(:short)
+      and shortfalls.shows(
+        rate(date, period, basins, credits, listed, requirement).shortfalls,
+        moment,
+      )
+  }
+}
+
+spec fn may_have_flowed(basin: Basin, moment: Moment) -> Bool {
+  match basin.sensors.flow.status(moment) {
+    :good(flow) => flow < 0 or (flow > 0 and measured.excess(flow, basin.tank.least_flow) >= 0)
+    :bad(_) => true
+  }
 }
 
 // A basin with no least flow has one of 0, so this covers setting one too.

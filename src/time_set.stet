@@ -40,7 +40,15 @@ pub fn TimeSet.new(given: [Period]) -> TimeSet {
 
 pub fn TimeSet.length(self) -> Duration { @periods.sum(period => period.length()) }
 
-pub fn TimeSet.longest(self) -> Duration? { @periods.map(period => period.length()).max() }
+pub fn TimeSet.longest(self) -> Duration? {
+  claim match result {
+    some(longest) => (any period in @periods { period.length() == longest })
+      and every period in @periods { period.length() <= longest }
+    none => @periods.is_empty()
+  }
+
+  @periods.map(period => period.length()).max()
+}
 
 fn TimeSet.count_ended(self, now: Moment) -> Int {
   claim 0 <= result <= @periods.size
