@@ -67,6 +67,8 @@ pub fn find(basin: Basin, credits: CreditTable, period: Period, off: TimeSet) ->
   var gaps = List<Gap>(), now = period.from
   while now < period.until {
     invariant every gap in gaps { is_real(gap, basin, credits, off) }
+
+    // No gap reaches past `now`, so a new one can't overlap it.
     invariant every gap in gaps { period.from <= gap.period.from and gap.period.until <= now }
     invariant every moment: Moment {
       if period.from <= moment < now

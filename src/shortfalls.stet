@@ -62,6 +62,7 @@ pub fn find(
 
   var shortfalls = List<Shortfall>(), now = period.from
   while now < period.until {
+    // The last stretch may still grow, but its worst moment is right for the part so far.
     invariant every shortfall in shortfalls {
       shortfall.period.until <= now
         and shortfall.worst.is_of(basins, credits, shortfall.period, off)
