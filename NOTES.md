@@ -54,7 +54,9 @@ None.
 - So does an offset outside -12:00 to +14:00, as in the span `20:00-21:00`.
 - A bad row of shutdowns stops the run too, even if it's outside the reported days. A file with just
   its header lists no time.
+- A time is cut down to a whole microsecond, in a log and in the shutdowns.
 - An hour with no minutes, as in `2027-01-04 15`, is a time of day, and means 15:00.
+- A report that couldn't be written gives exit code 3 or 141, even if a day was short.
 - A reading that's repeated exactly counts once. So do two long ones for the same instant that only
   differ after the sixth decimal place, or two beyond 10¹¹ on the same side of 0, since either would
   earn the same.

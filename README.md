@@ -1,7 +1,8 @@
 # contact-credit
 
 Computes a water plant's daily disinfection credit from its basins' sensor logs. Each day is reported
-at its worst moment, your table is read conservatively, and a basin earns nothing during a gap.
+at its worst moment, your table is read conservatively, and a basin earns nothing during a gap. It
+can also leave out your shutdowns, and judge each day against the credit that your permit requires.
 
 Build it with `stet build`, which writes tmp/main. Then:
 
@@ -27,13 +28,16 @@ Build it with `stet build`, which writes tmp/main. Then:
 
 The report covers the days from the first reading to the last, or those that `--from 2027-01-05` and
 `--to 2027-01-31` choose. `--summary` prints just each day's first line. The exit code is 0 if the
-report was printed, with or without gaps, 2 for a mistake in the options or a file, and 3 if the
-report couldn't be written, except that a closed pipe gives 141.
+report was printed, with or without gaps, or 1 if a day in it fell short of your required credit. It's
+2 for a mistake in the options or a file, and 3 if the report couldn't be written, except that a
+closed pipe gives 141.
 
 ## Your files
 **The plant** is JSON, as in [example/plant.json](example/plant.json). It has:
 - `time_zone`, such as `America/Chicago`. A day runs from midnight to midnight there.
 - `stale_after_seconds`, the age at which each kind of reading stops counting.
+- `required_credit`, if you want each day judged. It's above 0 and up to 1000, with at most six
+  decimal places.
 - `basins`, which are in series and have vertical walls. Each has a `name`, either `length_m` and
   `width_m` or `diameter_m`, a `depth_m`, a `baffling_factor` above 0 and up to 1 for the water that
   takes shortcuts, and the names of its five `sensors`.
@@ -61,11 +65,30 @@ A time such as `2027-01-04 08:00` is local, unless it ends with `Z` or an offset
 A date alone is refused, since it doesn't say when the reading was taken, so write midnight as
 `00:00`. Flow is in m³/h, level in m above the floor, temperature in °C and residual in mg/L.
 
+**Don't log a span of hours as a time.** `2027-01-04 08:00-09:00` is read as 08:00 at the offset
+-09:00, which is 11:00 in Chicago, and there's no warning.
+
 When the clocks go back, a local time in the hour that comes twice is a gap, whatever the order of
 the lines. Log with offsets, or in UTC with a `Z`, to avoid losing that day.
 
 If a log's last line has no line break, it's used as it stands, with a warning on standard error.
 Check that line: a flow of 2400 that was cut short reads as 24, and earns too much.
+
+**The shutdowns** are optional. `--shutdowns stops.csv` takes CSV with the columns `from,until`:
+
+```text
+from,until
+2027-01-04 21:30,2027-01-05 06:30
+```
+
+A row includes its `from`, but not its `until`, which has to be later. Rows may come in any order,
+overlap and span days, and they don't change which days are reported. Lines and times are written as
+in a log, except that a local time in the hour that comes twice is refused, so give it an offset.
+
+**You can list generous hours.** The plant is *off* only while a row covers the moment and every
+basin's flow reading is fresh, valid, and either 0 or below that basin's least flow. Every other
+moment counts as usual, listed or not. So keep logging the flow while the plant is stopped: once that
+reading goes stale, the plant is no longer off.
 
 ## How the credit is worked out
 1. Each reading holds from its own time until that sensor's next one, or until it goes stale. So
@@ -73,7 +96,8 @@ Check that line: a flow of 2400 that was cut short reads as 24, and earns too mu
 2. Contact time is floor area × level ÷ flow × baffling factor, and CT is that times the residual.
 3. The basin gets the lowest credit among the table entries on either side of its temperature, pH
    and CT. A CT below the lowest entry earns 0, and one above the highest earns that entry's credit.
-4. The basins' credits are added at every moment, and the day gets the lowest total.
+4. The basins' credits are added at every moment, and the day gets the lowest total from the time
+   when the plant wasn't off. A day that's wholly off has no credit.
 
 A basin earns nothing during a gap, which the report lists with one of these causes:
 
@@ -84,18 +108,46 @@ A basin earns nothing during a gap, which the report lists with one of these cau
 | invalid | Its latest isn't a number, as with `Bad`, or is impossible, as with `-9999` |
 | conflicting | It has different values for the same instant |
 | ambiguous | Its time has no offset, and is in the hour that comes twice when the clocks go back |
-| no flow | The flow is 0, or below the basin's `least_flow_m3h` |
+| no flow | The flow is 0, or below the basin's `least_flow_m3h`, and the plant isn't off |
 | level above the basin's depth | The level is more than `depth_m` |
 | temperature or pH outside the table | Nothing is extrapolated, in either direction |
 
-A plant whose flow stops at night gets no credit for that day. Only a reading's age makes it stale,
-so a frozen sensor that keeps logging one value goes on earning.
+If the flow stops at a time that you haven't listed, that day's credit is 0. A sensor's fault is a gap
+even while the plant is off. Only a reading's age makes it stale, so a frozen sensor that keeps
+logging one value goes on earning.
 
 A year of one-minute readings from 15 sensors (7.9 million lines) takes about 200 MB, and about 20
-seconds if no two sensors share a timestamp.
+seconds if no two sensors share a timestamp. It takes up to twice as long if every day is short.
+
+## How a day is judged
+With a `required_credit`, a moment is *short* when the plant isn't off and its basins' total is below
+that. Equal is enough, and during one basin's gap the others may still meet it. A day is short if any
+moment is, off if it's wholly off, and otherwise met. With `--summary`, that looks like this:
+
+```text
+2027-01-04  credit 1, worst at 08:00:00 CST, no gaps, short for 5:00:00
+2027-01-05  credit 1, worst at 00:00:00 CST, no gaps, off for 4:30:00, short for 3:30:00
+2027-01-06  off all day, no gaps
+2027-01-07  credit 2, worst at 06:00:00 CST, no gaps, off for 6:00:00, met
+required 1.5: 1 met, 2 short, 1 off; short for 8:30:00 in all, 4:30:00 at longest
+```
+
+The last line counts days. Its longest stretch runs on across midnight, within the reported days,
+until the plant meets the requirement or is off. All lengths are elapsed time.
+
+In the full report, a day with off or short time ends with each unbroken stretch, cut at midnight,
+and each short one's lowest total:
+
+```text
+  plant  from          until          length  lowest
+  short  00:00:00 CST  02:30:00 CST  2:30:00       1
+  off    02:30:00 CST  03:00:00 CST  0:30:00       -
+  short  03:00:00 CST  04:00:00 CST  1:00:00       1
+  off    20:00:00 CST  end of day    4:00:00       -
+```
 
 ## What's proved, and what's tested
-Proved, for any table, basins and readings once they've been read from the files:
+Proved, for any table, basins, readings and shutdowns once they've been read from the files:
 - **The table.** A credit is that of the least favorable neighboring entry, or 0 if the CT is below
   all the entries of a neighboring temperature and pH. A temperature or pH outside the table gets
   none, and less CT never earns more.
@@ -113,12 +165,22 @@ Proved, for any table, basins and readings once they've been read from the files
   the gap names just those sensors. With five good readings, it earns what the table gives for
   their CT, or else has a gap with the right cause: no flow, too high a level, or outside the table.
 - **The least flow.** While a basin's logged flow is below it, by however little, that basin earns
-  nothing and has a gap. A flow exactly at it counts as usual, unless it's 0. Setting or raising
-  a least flow never raises a day's credit.
-- **A day.** Its credit is what the basins earned together at one moment in it, no moment was worse,
-  and no earlier one was as bad. Each basin's readings, contact time, CT and credit are those of
-  that moment. Its gaps are listed for the whole day, with their causes, once each and in order,
-  and nothing else is listed.
+  nothing, and has a gap unless the plant is off. A flow exactly at it counts as usual, unless it's
+  0. Setting or raising a least flow never raises a day's credit, unless the day's worst moment was
+  listed and is now off.
+- **Off time.** A moment is off just when a row covers it and every basin's flow reading is fresh,
+  valid, and either 0 or below that basin's least flow. No other moment is left out of a day.
+- **A day.** It has no credit just when it's wholly off. Otherwise its credit is what the basins
+  earned together at one moment in it that wasn't off, no such moment was worse, and no earlier one
+  was as bad. Each basin's readings, contact time, CT and credit are those of that moment. Its gaps
+  are listed for the whole day, with their causes, once each and in order, apart from no flow while
+  the plant is off, and nothing else is listed.
+- **The requirement.** A day is short just when one of its moments is, and off just when all are off.
+  So it's met only if it reached the required credit whenever the plant wasn't off. Each short
+  moment is in just one of its day's stretches, and no other moment is. A stretch is never split
+  within a day, and has its own lowest total.
+- **The last line.** Adding a day to it counts that day once, under its verdict, and adds just that
+  day's short moments. Stretches that touch at midnight are joined, and the longest is found.
 - **The calendar.** In the years 1 to 9998, each moment from the first day to the last belongs to
   just one day, and the right day is found for a reading's moment. Before 9998, a day
   is also proved to run from when the clocks first show its date until they first show a later one.
@@ -135,10 +197,12 @@ Only tested:
   warning about a log that's cut short
 - giving each basin its own sensors' readings and age limits
 - finding the first and last reading, applying `--from` and `--to`, and that the command reports
-  each day between them
+  and counts each day between them, with your shutdowns and your requirement
+- working out the stretches' lengths, and adding them up
 - the report's text, which includes rounding to two places, and the exit codes
 
-test/model.py compares every figure and gap that the built program prints with an independent
-model's, on 200 random plants. They have round and rectangular basins, with and without a least flow,
-times with and without an offset, and six kinds of clock change. test/year.py runs it on a year of
-readings.
+test/model.py compares the exit code and every figure, gap and stretch that the built program prints
+with an independent model's, on 400 random plants. They have round and rectangular basins, with and
+without a least flow, shutdowns and a requirement, times with and without an offset, and six kinds of
+clock change. test/year.py runs it on a year of readings, with and without shutdowns and a
+requirement.
