@@ -1,14 +1,18 @@
 # Notes
 
 ## Open questions for the owner
-None.
+- Do you move one spare analyzer between basins? Its log doesn't say which outlet it was at, so it
+  could earn credit for both, against rule 12. For now, a plant is refused if one basin's backup is
+  another's backup or usual residual sensor. Log the spare under a different name at each basin.
 
 ## Rules that must always hold
 1. A reading between table entries gets the least favorable neighboring value.
 2. Nothing is extrapolated: I never get a credit that my table doesn't give.
 3. Contact time is volume over flow, times the baffling factor, and rounding never adds to it.
-4. A basin earns nothing while any of its sensors is missing or stale.
-5. The report shows every gap, except for no flow while the plant is off.
+4. A basin earns nothing while any of its sensors is missing or stale. Its usual residual sensor
+   and its backup count as one, so it earns nothing while neither has a fresh, valid reading.
+5. The report shows every gap, except for no flow while the plant is off. Time that a backup covers
+   isn't a residual gap.
 6. A day is reported at its worst moment while the plant wasn't off, however brief that moment was.
 7. Credits are only added across basins at one and the same moment.
 8. Each moment belongs to just one day.
@@ -17,10 +21,11 @@ None.
 10. Setting or raising a least flow never raises a day's credit, except by turning listed time off.
 11. No reading counts from a time of day that the log didn't give. Any real offset is taken as one,
     even in `08:00-09:00`.
-12. No residual sensor earns credit for two basins.
+12. No residual sensor earns credit for two basins, whether as the usual one or as a backup.
 13. No moment is left out of a day unless I listed it and every basin's meter showed no flow.
 14. A day is met only if it reached the required credit at every moment when the plant wasn't off.
 15. Every short moment is shown and counted once, and no other is.
+16. A backup changes nothing while the usual residual sensor has a fresh, valid reading.
 
 ## Other rules
 - If the clocks show midnight twice, the day starts at the first. A date that they skip isn't
@@ -31,6 +36,10 @@ None.
 - Off time cuts a "no flow" gap, so the parts before and after it count as two.
 - If a gap has several causes, it gets the first of these: every sensor that's at fault, no flow, a
   level above the depth, and a temperature or pH outside the table.
+- While a residual sensor and its backup are both at fault, the gap has the usual one's cause, so a
+  change in the backup's fault doesn't cut it.
+- A basin may name its own residual sensor as its backup, which changes nothing. A backup's name is
+  refused if it has spaces around it, as any sensor's is.
 - Only a number goes stale, even an impossible one such as -9999. Any other fault lasts until the
   next reading.
 - A reading is invalid outside these ranges: flow 0 to 1,000,000,000 m³/h, level 0 to 1000 m,
