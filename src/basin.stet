@@ -6,7 +6,12 @@ import ./quantities { Credit, Ct, Number, PerQuantity, Quantity }
 import ./series { Fault, Series, Status }
 
 // Basins can share a sensor, such as the plant's flow meter.
-pub data Basin { name: Text, tank: Tank, sensors: PerQuantity<Frozen<Series>> }
+pub data Basin {
+  name: Text,
+  tank: Tank,
+  sensors: PerQuantity<Frozen<Series>>,
+  backup_residual: Frozen<Series>? = none,
+}
 
 // Why a basin can't earn anything.
 pub type Cause = sensors(PerQuantity<Fault?>) | no_flow | overfull | outside_table
@@ -23,10 +28,48 @@ pub fn Outcome.credit(self) -> Credit {
   }
 }
 
+// Whether a residual sensor has a fresh, valid reading.
+spec fn has_residual(sensor: Series, now: Moment) -> Bool {
+  sensor.status(now) is :good(reading) and 0 <= reading <= 100
+}
+
+spec fn Basin.has_good_backup(self, now: Moment) -> Bool {
+  @backup_residual is some(backup) and has_residual(backup, now)
+}
+
+// What was logged by the sensor that counts at this moment.
+spec fn Basin.logged(self, quantity: Quantity, now: Moment) -> Status<Measured> {
+  if quantity is :residual
+      and not has_residual(@sensors.residual, now)
+      and @backup_residual is some(backup)
+      and has_residual(backup, now) {
+    backup.status(now)
+  } else {
+    @sensors.get(quantity).status(now)
+  }
+}
+
 // The reading is rounded here, since basins with different limits can share a sensor. An impossible
 // value, such as a historian's -9999, counts as a fault.
+fn Basin.status_of(self, sensor: Series, quantity: Quantity, now: Moment) -> Status<Number> {
+  match sensor.status(now) {
+    :good(reading) => :good(
+      measured.round(reading, quantity, @tank.depth, @tank.least_flow) else return :bad(:invalid)
+    )
+    :bad(fault) => :bad(fault)
+  }
+}
+
+// The backup's reading, if it's in use: it has to be good while the usual sensor's isn't.
+fn Basin.backup_reading(self, now: Moment) -> Number? {
+  backup = try @backup_residual
+  if @status_of(@sensors.residual, :residual, now) is :good(_) { return none }
+  if @status_of(backup, :residual, now) is :good(residual) { residual } else { none }
+}
+
+// The usual residual sensor and its backup count as one, whose fault is the usual one's.
 fn Basin.status(self, quantity: Quantity, now: Moment) -> Status<Number> {
-  claim match @sensors.get(quantity).status(now) {
+  claim match @logged(quantity, now) {
     :good(reading) => match measured.round(reading, quantity, @tank.depth, @tank.least_flow) {
       some(value) => result == :good(value)
       none => result == :bad(:invalid)
@@ -34,12 +77,8 @@ fn Basin.status(self, quantity: Quantity, now: Moment) -> Status<Number> {
     :bad(fault) => result == :bad(fault)
   }
 
-  match @sensors.get(quantity).status(now) {
-    :good(reading) => :good(
-      measured.round(reading, quantity, @tank.depth, @tank.least_flow) else return :bad(:invalid)
-    )
-    :bad(fault) => :bad(fault)
-  }
+  if quantity is :residual and @backup_reading(now) is some(residual) { return :good(residual) }
+  @status_of(@sensors.get(quantity), quantity, now)
 }
 
 pub fn Basin.statuses(self, now: Moment) -> PerQuantity<Status<Number>> {
@@ -68,8 +107,10 @@ pub fn Basin.outcome(self, credits: CreditTable, now: Moment) -> Outcome {
   claim never panics
 
   // A basin earns nothing while any of its sensors is missing or stale, and that sensor is named.
+  // Only a good backup can make up for one, and only for the residual.
   claim every quantity: Quantity {
-    if not @sensors.get(quantity).is_fresh(now) {
+    if not @sensors.get(quantity).is_fresh(now)
+        and not (quantity is :residual and @has_good_backup(now)) {
       result.credit() == 0 and result is :gap(:sensors(faults)) and faults.get(quantity) is not none
     }
   }
@@ -146,6 +187,7 @@ pub fn Basin.next_change(self, now: Moment, limit: Moment) -> Moment {
   change = @sensors.level.next_change(now, change)
   change = @sensors.temperature.next_change(now, change)
   change = @sensors.ph.next_change(now, change)
+  if @backup_residual is some(backup) { change = backup.next_change(now, change) }
   @sensors.residual.next_change(now, change)
 }
 
@@ -154,6 +196,7 @@ pub spec fn Basin.is_raised_to(self, raised: Basin) -> Bool {
   raised.tank.least_flow >= @tank.least_flow
     and raised.tank == Tank { ..@tank, least_flow: raised.tank.least_flow }
     and identical(raised.sensors, @sensors)
+    and identical(raised.backup_residual, @backup_residual)
 }
 
 pub proof fn raised_earns_no_more(basin: Basin, raised: Basin, credits: CreditTable, now: Moment) {
@@ -175,7 +218,7 @@ pub proof fn ct_holds_as_logged(
   require basin.outcome(credits, now) is :rated(rated_ct, _) and rated_ct == ct
   require basin.sensors.level.status(now) == :good(level)
   require basin.sensors.flow.status(now) == :good(flow)
-  require basin.sensors.residual.status(now) == :good(residual)
+  require basin.logged(:residual, now) == :good(residual)
 
   claim flow > 0 and measured.excess(level, basin.tank.depth) <= 0
   claim basin.tank.achieves_as_logged(ct, level, flow, residual)

@@ -1,4 +1,5 @@
-import ./samples { minute, one_column, sensor, steady_basin }
+import ./samples { minute, one_column, sensor, steady_basin, with_residuals }
+import ./series { Reading }
 
 test "readings with different timestamps are used together while all are fresh" {
   var basin = steady_basin()
@@ -72,4 +73,66 @@ test "water that the table doesn't cover earns nothing" {
   var basin = steady_basin()
   basin.sensors.temperature = sensor([(0, 11)])
   expect basin.outcome(one_column(), minute(0)) == :gap(:outside_table)
+}
+
+// It has one reading, at minute 0.
+fn sensor_showing(status: Status<Measured>) -> Frozen<Series> {
+  Frozen.of(Series([Reading { at: minute(0), status }], stale_after: 1h))
+}
+
+// Each is at fault at minute 0.
+fn faulty_analyzers() -> List<(Frozen<Series>, Fault)> {
+  [
+    (sensor([]), :missing),
+    (sensor([(1, 2)]), :missing),
+    (sensor([(-60, 2)]), :stale),
+    (sensor([(0, -0.0000005)]), :invalid),
+    (sensor([(0, 100.0000005)]), :invalid),
+    (sensor_showing(:bad(:invalid)), :invalid),
+    (sensor([(0, 2), (0, 3)]), :conflicting),
+    (sensor_showing(:bad(:ambiguous)), :ambiguous),
+  ]
+}
+
+test "a good residual is used, even if it's 0, whether the backup is higher, lower or at fault" {
+  (residual, expected) = each((Measured(0), Outcome.rated(0, 0)), (2, :rated(80, 2)))
+  var basin = with_residuals([(0, residual)])
+  basin.backup_residual = sensor([(0, each(3, 1, -9999))])
+  expect basin.outcome(one_column(), minute(0)) == expected
+}
+
+test "the backup's earlier reading is used, rounded down, whatever the usual sensor's fault" {
+  var basin = steady_basin()
+  basin.sensors.residual = each(faulty_analyzers()).0
+  basin.backup_residual = sensor([(-59, 1.9999995)])
+  expect basin.outcome(one_column(), minute(0)) == :rated(79.99996, 1)
+}
+
+test "while both analyzers are at fault, the gap has the usual one's cause" {
+  (usual, fault) = each(faulty_analyzers())
+  var basin = steady_basin()
+  basin.sensors.residual = usual
+  basin.backup_residual = each(faulty_analyzers()).0
+  expect basin.outcome(one_column(), minute(0)) == :gap(:sensors(PerQuantity {
+    flow: none,
+    level: none,
+    temperature: none,
+    ph: none,
+    residual: fault,
+  }))
+}
+
+test "a backup doesn't stand in for any other sensor" {
+  var basin = with_residuals([])
+  basin.sensors.ph = sensor([])
+  basin.backup_residual = sensor([(0, 7)])
+  expect basin.outcome(one_column(), minute(0))
+    is :gap(:sensors(PerQuantity { ph: :missing, residual: none, .. }))
+}
+
+test "the outcome may change when the backup logs or goes stale" {
+  var basin = with_residuals([])
+  basin.backup_residual = sensor([(-50, 1), (25, 2)])
+  expect basin.next_change(minute(0), limit: minute(99)) == minute(10)
+  expect basin.next_change(minute(10), limit: minute(99)) == minute(25)
 }
