@@ -55,8 +55,11 @@ pub fn Logs.into_basins(take self, plant: Plant) -> List<Basin> {
   plant.basins.map(plan => Basin {
     name: plan.name,
     tank: plan.tank,
-    sensors: plan.sensor_names.map(
-      name => copy (by_name.get(name) else panic("the plant lists every sensor"))
-    ),
+    sensors: plan.sensor_names.map(name => series_named(name, by_name)),
+    backup_residual: plan.backup_residual.map(name => series_named(name, by_name)),
   })
+}
+
+fn series_named(name: Str, by_name: Map<Text, Frozen<Series>>) -> Frozen<Series> {
+  by_name.get(name) else panic("the plant lists every sensor")
 }

@@ -206,11 +206,12 @@ test "a dead flow meter that doesn't quite read 0 earns nothing" with scenarios 
 }
 
 // At 800 m³/h and a level of 4 m, its contact time is 30 minutes.
-fn basin_json(name: Str, least_flow: Str = "", residual: Str = "CL-1") -> Text {
+fn basin_json(name: Str, least_flow: Str = "", residual: Str = "CL-1", backup: Str = "") -> Text {
   field = if least_flow.is_empty() { "" } else { "\"least_flow_m3h\": {least_flow}," }
+  backup_field = if backup.is_empty() { "" } else { "\"backup_residual\": {backup}," }
   """
     \{
-      "name": "{name}", {field}
+      "name": "{name}", {field} {backup_field}
       "length_m": 20, "width_m": 10, "depth_m": 5, "baffling_factor": 0.5,
       "sensors": \{
         "flow": "FT-1", "level": "LT-1", "temperature": "TT-1", "ph": "PH-1", "residual": "{residual}"
@@ -368,6 +369,7 @@ fn with_operation(
   start: Str = "2027-01-04",
   required: Str = "",
   flow_stale_after: Int = 864000,
+  residual_stale_after: Int = 864000,
   scene: fn(),
 ) {
   field = if required.is_empty() { "" } else { "\"required_credit\": {required}," }
@@ -375,8 +377,8 @@ fn with_operation(
     \{
       "time_zone": "America/Chicago", {field}
       "stale_after_seconds": \{
-        "flow": {flow_stale_after},
-        "level": 864000, "temperature": 864000, "ph": 864000, "residual": 864000
+        "flow": {flow_stale_after}, "residual": {residual_stale_after},
+        "level": 864000, "temperature": 864000, "ph": 864000
       },
       "basins": [{basins.join(",")}]
     }
@@ -661,6 +663,109 @@ test "a required credit of 0 is refused" with scenarios {
   with_operation(readings, required: "0", scene: () => {
     expect run_command("{settings} log.csv")
       == refusal(`plant.json: "required_credit": must be more than 0 and at most 1000`)
+  })
+}
+
+const backed_up_tank = basin_json("tank", backup: `"CL-1B"`)
+
+test "a backup changes nothing while the usual analyzer is good" with scenarios {
+  readings = [
+    "2027-01-04 00:00,FT-1,800",
+    "2027-01-04 00:00,CL-1,2",
+    "2027-01-04 00:00,CL-1B,0.1",
+    "2027-01-04 06:00,CL-1B,Bad",
+    "2027-01-04 12:00,CL-1B,3",
+    "2027-01-04 14:00,CL-1,1.2",
+  ]
+  with_operation(readings, basins: [backed_up_tank], scene: () => {
+    expect run_command("{settings} log.csv") == CommandResult {
+      stdout: """
+        2027-01-04  credit 1, worst at 14:00:00 CST, no gaps
+
+          basin  flow m³/h  level m  °C  pH  residual mg/L  contact min     CT  credit
+          tank         800        4  10   7            1.2        30.00  36.00       1
+
+
+        """,
+    }
+  })
+}
+
+test "there's one gap, with the usual analyzer's cause, while the backup is at fault too"
+    with scenarios {
+  readings = [
+    "2027-01-04 00:00,FT-1,800",
+    "2027-01-04 00:00,CL-1,2",
+    "2027-01-04 02:00,CL-1B,1.2",
+    "2027-01-04 11:00,CL-1B,-9999",
+    "2027-01-04 12:00,CL-1B,1.5",
+    "2027-01-04 16:00,CL-1,2",
+  ]
+  with_operation(
+    readings,
+    basins: [backed_up_tank],
+    required: "1",
+    residual_stale_after: 28800,
+    scene: () => {
+      expect run_command("{settings} log.csv") == CommandResult {
+        exit_code: 1,
+        stdout: """
+          2027-01-04  credit 0, worst at 10:00:00 CST, 1 gap, short for 2:00:00
+
+            basin  flow m³/h  level m  °C  pH  residual mg/L  contact min  CT  credit
+            tank         800        4  10   7          stale        30.00   -       0
+
+            gap in  from          until          length  cause
+            tank    10:00:00 CST  12:00:00 CST  2:00:00  residual stale
+
+            plant  from          until          length  lowest
+            short  10:00:00 CST  12:00:00 CST  2:00:00       0
+
+          required 1: 0 met, 1 short, 0 off; short for 2:00:00 in all, 2:00:00 at longest
+
+          """,
+      }
+    },
+  )
+}
+
+test "a backup's reading counts in finding the last day, and it isn't listed as ignored"
+    with scenarios {
+  readings = [
+    "2027-01-04 00:00,FT-1,800",
+    "2027-01-04 00:00,CL-1,2",
+    "2027-01-04 23:00,CL-1,Bad",
+    "2027-01-05 00:00,CL-1B,1.2",
+  ]
+  with_operation(readings, basins: [backed_up_tank], scene: () => {
+    expect run_command("{settings} --summary log.csv") == CommandResult {
+      stdout: """
+        2027-01-04  credit 0, worst at 23:00:00 CST, 1 gap
+        2027-01-05  credit 1, worst at 00:00:00 CST, no gaps
+
+        """,
+    }
+  })
+}
+
+test "a backup that's null, or is the pH sensor, is refused" with scenarios {
+  (backup, message) = each(
+    ("null", `basin "tank" needs a sensor's name for backup_residual, and not null`),
+    (`"PH-1"`, `sensor "PH-1" can't measure both pH and residual`),
+  )
+  readings = ["2027-01-04 00:00,FT-1,800", "2027-01-04 00:00,CL-1,2"]
+  with_operation(readings, basins: [basin_json("tank", backup: backup)], scene: () => {
+    expect run_command("{settings} log.csv") == refusal("plant.json: {message}")
+  })
+}
+
+test "one spare can't earn credit for two basins" with scenarios {
+  basins = [backed_up_tank, basin_json("clearwell", residual: "CL-2", backup: `"CL-1B"`)]
+  readings = ["2027-01-04 00:00,FT-1,800", "2027-01-04 00:00,CL-1B,2"]
+  with_operation(readings, basins: basins, scene: () => {
+    expect run_command("{settings} log.csv") == refusal(
+      `plant.json: sensor "CL-1B" can't measure the residual of both "tank" and "clearwell"`
+    )
   })
 }
 

@@ -29,10 +29,17 @@ data BasinEntry {
   depth_m: Length,
   baffling_factor: BafflingFactor,
   least_flow_m3h: Flow = 0,
+  backup_residual: Name??,  // some(none) is a null, which is refused
   sensors: PerQuantity<Name>,
 }
 
-pub data BasinPlan { name: Text, tank: Tank, sensor_names: PerQuantity<Text> }
+pub data BasinPlan {
+  name: Text,
+  tank: Tank,
+  sensor_names: PerQuantity<Text>,
+  backup_residual: Text?,
+}
+
 pub data SensorPlan { quantity: Quantity, stale_after: Duration }
 
 // `sensors` has every sensor that a basin names.
@@ -45,9 +52,14 @@ pub type Plant {
   // Residual is measured at each basin's own outlet, so no analyzer earns twice.
   claim every j in 0..@basins.size {
     every i in 0..j {
-      @basins[i].sensor_names.residual != @basins[j].sensor_names.residual
+      not @basins[i].has_analyzer(@basins[j].sensor_names.residual)
+        and if @basins[j].backup_residual is some(backup) { not @basins[i].has_analyzer(backup) }
     }
   }
+
+spec fn BasinPlan.has_analyzer(self, sensor: Text) -> Bool {
+  @sensor_names.residual == sensor or @backup_residual == sensor
+}
 
 pub fn parse(text: Str) -> Plant {
   file = json.decode_strict<PlantFile>(text) catch e { fail BadInput { message: "{e}" } }
@@ -64,23 +76,37 @@ pub fn parse(text: Str) -> Plant {
       fail BadInput { message: "basin \"{entry.name}\" is listed twice" }
     }
 
-    residual = entry.sensors.residual
-    if basin_by_residual.get(residual) is some(other) {
-      fail BadInput {
-        message: "sensor \"{residual}\" can't measure the residual of both \"{other}\" and \"{entry.name}\"",
+    backup_residual = entry.backup()
+    var residuals: List<Text> = [entry.sensors.residual]
+    if backup_residual is some(backup) { residuals.push(backup) }
+    for residual in residuals {
+      if basin_by_residual.get(residual) is some(other) {
+        fail BadInput {
+          message: "sensor \"{residual}\" can't measure the residual of both \"{other}\" and \"{entry.name}\"",
+        }
       }
     }
 
     names.add(entry.name)
-    basin_by_residual[residual] = entry.name
+    for residual in residuals { basin_by_residual[residual] = entry.name }
     basins.push(BasinPlan {
       name: entry.name,
       tank: entry.tank(),
       sensor_names: entry.sensors.map(name => Text(name)),
+      backup_residual,
     })
   }
 
   Plant { time_zone, required_credit: file.required_credit, basins, sensors: file.sensors() }
+}
+
+fn BasinEntry.backup(self) -> Text? {
+  given = try @backup_residual
+  name = given else fail BadInput {
+    message: "basin \"{@name}\" needs a sensor's name for backup_residual, and not null",
+  }
+
+  Text(name)
 }
 
 fn BasinEntry.tank(self) -> Tank {
@@ -116,8 +142,9 @@ fn BasinEntry.tank(self) -> Tank {
 fn PlantFile.sensors(self) -> Map<Text, SensorPlan> {
   var sensors = Map<Text, SensorPlan>()
   for basin in @basins {
-    for quantity in Quantity.all {
-      name = basin.sensors.get(quantity)
+    var named = Quantity.all.map(quantity => (quantity, Text(basin.sensors.get(quantity))))
+    if basin.backup() is some(backup) { named.push((:residual, backup)) }
+    for (quantity, name) in named {
       if sensors.get(name) is some(known) and known.quantity != quantity {
         fail BadInput {
           message: "sensor \"{name}\" can't measure both {known.quantity.label} and {quantity.label}",

@@ -103,6 +103,40 @@ test "a plant is refused just if two of its basins name one residual sensor" {
   }
 }
 
+// Gives the contact tank a backup.
+fn backed_up_by(value: Str) -> Text { "\"backup_residual\": {value}, \"length_m\"" }
+
+test "a backup is optional, and is one of the plant's residual sensors" {
+  plant = parse(example.replace(`"length_m"`, backed_up_by(`"CL-1B"`)))
+  expect plant.basins.map(basin => basin.backup_residual) == ["CL-1B", none]
+  expect plant.sensors.get("CL-1B") == SensorPlan { quantity: :residual, stale_after: 4h }
+}
+
+test "a backup that's blank, null or not text is refused by the field's name" {
+  value = each(`""`, `" "`, `"CL-1B "`, "null", "1", "true", `["CL-1B"]`, `{}`)
+  expect problem(`"length_m"`, backed_up_by(value)).contains("backup_residual")
+}
+
+test "a backup that measures something else, in any basin, is refused by its name" {
+  name = each("FT-1", "LT-1", "TT-1", "PH-1", "LT-2")
+  expect problem(`"length_m"`, backed_up_by("\"{name}\""))
+    .starts_with("sensor \"{name}\" can't measure both ")
+}
+
+test "a backup is refused just if another basin has it too, as its backup or its usual sensor" {
+  first = each("CL-1", "CL-2", "A", "B")
+  second = each("CL-1", "CL-2", "A", "B")
+  both = example
+    .replace(`"length_m"`, backed_up_by("\"{first}\""))
+    .replace(`"diameter_m"`, "\"backup_residual\": \"{second}\", \"diameter_m\"")
+  expect problem(example, both)
+    == if ["CL-2", second].first_where(name => name == "CL-1" or name == first) is some(name) {
+      "sensor \"{name}\" can't measure the residual of both \"contact tank\" and \"clearwell\""
+    } else {
+      "none"
+    }
+}
+
 test "other mistakes are described" {
   expect problem("America/Chicago", "Central")
     == `"Central" isn't a time zone, such as America/Chicago`
