@@ -67,6 +67,12 @@ fn Basin.backup_reading(self, now: Moment) -> Number? {
   if @status_of(backup, :residual, now) is :good(residual) { residual } else { none }
 }
 
+pub fn Basin.uses_backup(self, now: Moment) -> Bool {
+  claim result == (not has_residual(@sensors.residual, now) and @has_good_backup(now))
+
+  @backup_reading(now) is not none
+}
+
 // The usual residual sensor and its backup count as one, whose fault is the usual one's.
 fn Basin.status(self, quantity: Quantity, now: Moment) -> Status<Number> {
   claim match @logged(quantity, now) {

@@ -30,6 +30,7 @@ pub data BasinGaps { name: Text, gaps: List<Gap> }
 pub data BasinState {
   name: Text,
   statuses: PerQuantity<Status<Number>>,
+  uses_backup: Bool,  // whether the residual is the backup's
   contact_minutes: Number?,
   outcome: Outcome,
 }
@@ -38,6 +39,7 @@ pub data BasinState {
 spec fn BasinState.shows(self, basin: Basin, credits: CreditTable, moment: Moment) -> Bool {
   @name == basin.name
     and @statuses == basin.statuses(moment)
+    and @uses_backup == basin.uses_backup(moment)
     and @outcome == basin.outcome(credits, moment)
     and is_shown_time(@contact_minutes, basin, moment)
 }
@@ -147,6 +149,7 @@ fn states_at(basins: [Basin], credits: CreditTable, now: Moment) -> List<BasinSt
   basins.map(basin => BasinState {
     name: basin.name,
     statuses: basin.statuses(now),
+    uses_backup: basin.uses_backup(now),
     contact_minutes: contact_minutes(basin, now),
     outcome: basin.outcome(credits, now),
   })

@@ -668,6 +668,90 @@ test "a required credit of 0 is refused" with scenarios {
 
 const backed_up_tank = basin_json("tank", backup: `"CL-1B"`)
 
+test "a day is met on the backup's reading, which is marked" with scenarios {
+  readings = [
+    "2027-01-04 00:00,FT-1,800",
+    "2027-01-04 00:00,CL-1,2",
+    "2027-01-04 09:55,CL-1B,1.2",
+    "2027-01-04 10:00,CL-1,",
+    "2027-01-04 10:30,CL-1,2",
+  ]
+  with_operation(readings, basins: [backed_up_tank], required: "1", scene: () => {
+    expect run_command("{settings} log.csv") == CommandResult {
+      stdout: """
+        2027-01-04  credit 1, worst at 10:00:00 CST, no gaps, met
+
+          basin  flow m³/h  level m  °C  pH  residual mg/L  contact min     CT  credit
+          tank         800        4  10   7   1.2 (backup)        30.00  36.00       1
+
+        required 1: 1 met, 0 short, 0 off
+
+        """,
+    }
+  })
+}
+
+test "each basin's own backup is rounded and judged as usual" with scenarios {
+  readings = [
+    "2027-01-04 00:00,FT-1,800",
+    "2027-01-04 00:00,CL-1,2",
+    "2027-01-04 00:00,CL-2,2",
+    "2027-01-04 00:00,CL-1B,1.9999999",
+    "2027-01-04 00:00,CL-2B,1",
+    "2027-01-04 08:00,CL-1,-9999",
+    "2027-01-04 09:00,CL-2,2",
+    "2027-01-04 09:00,CL-2,2.1",
+    "2027-01-04 10:00,CL-1,2",
+    "2027-01-04 11:00,CL-2,2",
+  ]
+  basins = [
+    basin_json("tank", backup: `"CL-1B"`),
+    basin_json("clearwell", residual: "CL-2", backup: `"CL-2B"`),
+  ]
+  with_operation(readings, basins: basins, required: "3", scene: () => {
+    expect run_command("{settings} log.csv") == CommandResult {
+      exit_code: 1,
+      stdout: """
+        2027-01-04  credit 2, worst at 09:00:00 CST, no gaps, short for 1:00:00
+
+          basin      flow m³/h  level m  °C  pH      residual mg/L  contact min     CT  credit
+          tank             800        4  10   7  1.999999 (backup)        30.00  59.99       1
+          clearwell        800        4  10   7         1 (backup)        30.00  30.00       1
+
+          plant  from          until          length  lowest
+          short  09:00:00 CST  10:00:00 CST  1:00:00       2
+
+        required 3: 0 met, 1 short, 0 off; short for 1:00:00 in all, 1:00:00 at longest
+
+        """,
+    }
+  })
+}
+
+test "a backup's reading is marked during another sensor's gap too" with scenarios {
+  readings = [
+    "2027-01-04 00:00,FT-1,800",
+    "2027-01-04 00:00,CL-1B,2",
+    "2027-01-04 06:00,PH-1,Bad",
+    "2027-01-04 07:00,PH-1,7",
+  ]
+  with_operation(readings, basins: [backed_up_tank], scene: () => {
+    expect run_command("{settings} log.csv") == CommandResult {
+      stdout: """
+        2027-01-04  credit 0, worst at 06:00:00 CST, 1 gap
+
+          basin  flow m³/h  level m  °C       pH  residual mg/L  contact min  CT  credit
+          tank         800        4  10  invalid     2 (backup)        30.00   -       0
+
+          gap in  from          until          length  cause
+          tank    06:00:00 CST  07:00:00 CST  1:00:00  pH invalid
+
+
+        """,
+    }
+  })
+}
+
 test "a backup changes nothing while the usual analyzer is good" with scenarios {
   readings = [
     "2027-01-04 00:00,FT-1,800",

@@ -65,7 +65,11 @@ fn basin_table(day: Day) -> Text {
 
 fn basin_row(basin: BasinState) -> List<Text> {
   var row: List<Text> = [basin.name]
-  for quantity in Quantity.all { row.push(status_text(basin.statuses.get(quantity))) }
+  for quantity in Quantity.all {
+    mark = if quantity is :residual and basin.uses_backup { " (backup)" } else { "" }
+    row.push("{status_text(basin.statuses.get(quantity))}{mark}")
+  }
+
   row.push(if basin.contact_minutes is some(minutes) { two_places(minutes) } else { "-" })
   row.push(if basin.outcome is :rated(ct, _) { two_places(ct) } else { "-" })
   row.push(plain(basin.outcome.credit()))
