@@ -51,7 +51,7 @@ LAST_PLACE = Fraction(1, 10**6)
 PI = Fraction("3.14159265358979323846")
 ROUNDED_PI = Fraction("3.141592653")
 
-Rating = namedtuple("Rating", "readings minutes ct credit cause")
+Rating = namedtuple("Rating", "readings minutes ct credit cause on_backup", defaults=[False])
 
 
 class Calendar:
@@ -185,20 +185,29 @@ def rate_both_ways(basin, table, logged):
 
 def rate_steps(plant, basin, table, logs, steps):
     """Returns each step's rating. A run of steps with the same readings is rated once, to save time."""
+    def value(name, quantity, step):
+        return sensor_value(logs[name], quantity, plant["stale_after_seconds"][quantity], step)
+
     def readings_at(step):
-        return {quantity: sensor_value(logs[name], quantity, plant["stale_after_seconds"][quantity], step)
-                for quantity, name in basin["sensors"].items()}
+        logged = {quantity: value(name, quantity, step) for quantity, name in basin["sensors"].items()}
+        if "backup_residual" in basin and isinstance(logged["residual"], str):
+            spare = value(basin["backup_residual"], "residual", step)
+            if not isinstance(spare, str):
+                return {**logged, "residual": spare}, True
+        return logged, False
 
     ratings = {}
-    for logged, run in groupby(steps, readings_at):
-        ratings.update(dict.fromkeys(run, rate_both_ways(basin, table, logged)))
+    for (logged, on_backup), run in groupby(steps, readings_at):
+        ratings.update(dict.fromkeys(run, rate_both_ways(basin, table, logged)._replace(on_backup=on_backup)))
     return ratings
 
 
 def basin_cells(rating):
     worked_out = ["-" if number is None else round_down(number, Fraction(1, 100))
                   for number in (rating.minutes, rating.ct)]
-    return *(rating.readings[quantity] for quantity in LABELS), *worked_out, rating.credit
+    readings = [(rating.readings[quantity], "backup") if quantity == "residual" and rating.on_backup
+                else rating.readings[quantity] for quantity in LABELS]
+    return *readings, *worked_out, rating.credit
 
 
 def is_off(plant, logs, stops, step):
@@ -273,6 +282,8 @@ def expected_report(calendar, plant, table, written, dates, stops):
 
 
 def read_cell(cell):
+    if cell.endswith(" (backup)"):
+        return Fraction(cell.removesuffix(" (backup)")), "backup"
     return Fraction(cell) if cell[-1].isdigit() else cell
 
 
@@ -358,6 +369,24 @@ def add_operation(rng, calendar, plant, logs):
     return rng.choice([stops, stops, stops, None])
 
 
+def add_backups(rng, plant, logs):
+    """Gives most basins a spare, which logs for a while, and takes their own analyzers out at times."""
+    for basin in plant["basins"]:
+        if rng.random() < 0.8:
+            usual = basin["sensors"]["residual"]
+            basin["backup_residual"] = spare = f"{usual}-spare"
+            odd_share = rng.choice([0, 0, 0.2])
+            steps = range(rng.randint(-200, -90), rng.choice([-50, 20, 100, 200]), rng.choice([3, 12, 12, 45]))
+            logs[spare] = [(step, rng.choice(["wall", "utc"]),
+                            rng.choice(ODD if rng.random() < odd_share else USUAL["residual"]))
+                           for step in steps for _ in range(2 if rng.random() < odd_share else 1)]
+            for _ in range(rng.randint(0, 4)):
+                start = rng.randint(-130, 90)
+                until = start + rng.choice([2, 12, 60])
+                logs[usual] = [line for line in logs[usual] if not start <= line[0] < until] + [
+                    (start, "utc", text) for text in rng.choice([[], [""], ["Bad"], ["-9999"], ["1", "2"]])]
+
+
 def run_program(rng, calendar, plant, table, logs, dates, stops):
     rows = [f"{calendar.write(step, style)},{name},{text}"
             for name, readings in logs.items() for step, style, text in readings]
@@ -385,11 +414,13 @@ def run_program(rng, calendar, plant, table, logs, dates, stops):
 
 CALENDARS = [Calendar(clock_change) for clock_change in CLOCK_CHANGES]
 seen = Counter()
-for seed in range(400):
+for seed in range(600):
     rng = random.Random(seed)
     case = random_case(rng)
     calendar, plant, _, logs, _ = case
     stops = add_operation(rng, calendar, plant, logs) if seed >= 200 else None
+    if seed >= 400:
+        add_backups(rng, plant, logs)
     (exit_code, expected), actual = expected_report(*case, stops), run_program(rng, *case, stops)
     assert actual == (exit_code, expected), f"seed {seed}: expected {exit_code, expected}, but got {actual}"
     seen["days with credit"] += sum(line[0] == "day" and line[2] > 0 for line in expected)
@@ -398,6 +429,11 @@ for seed in range(400):
                                             for line in expected)
     seen["flows just below the least"] += sum(
         line[0] == "basin" and line[2] == Fraction("599.999999") for line in expected)
+    seen["backups with credit"] += sum(line[0] == "basin" and isinstance(line[6], tuple) and line[-1] > 0
+                                       for line in expected)
+    backed_up = {basin["name"] for basin in plant["basins"] if "backup_residual" in basin}
+    seen["both analyzers at fault"] += sum(line[0] == "gap" and line[1] in backed_up and "residual" in line[-1]
+                                           for line in expected)
     seen[calendar.time_zone] += 1
     seen.update(line[0] for line in expected if line[0] in ("off day", "off", "short"))
     seen["days met though partly off"] += sum(
@@ -408,6 +444,7 @@ for seed in range(400):
 # The cases would show little if every day earned nothing, or if a kind of gap never came up.
 for kind in ["days with credit", "round basins with credit", "missing", "stale", "invalid", "conflicting",
              "ambiguous", "no", "depth", "table", "flows just below the least", "off day", "off",
-             "short", "days met though partly off", "short until midnight",
+             "short", "days met though partly off", "short until midnight", "backups with credit",
+             "both analyzers at fault",
              *(each.time_zone for each in CALENDARS)]:
     assert seen[kind] >= 20, f"only {seen[kind]} of {kind}"

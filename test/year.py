@@ -2,7 +2,8 @@
 """Runs the built program on a year of readings: 7.9 million, from 15 sensors on three basins.
 
 No two sensors share a timestamp. One residual dips for a single reading, and another goes silent.
-The flow stops for one hour. It's run twice: plainly, and with nightly shutdowns and a requirement.
+The flow stops for one hour. It's run three times: plainly, with nightly shutdowns and a requirement,
+and with a backup for the analyzer that goes silent.
 """
 import json
 import os
@@ -18,6 +19,8 @@ with open("plant.json", "w") as file:
     json.dump(plant, file)
 with open("permit.json", "w") as file:
     json.dump({**plant, "required_credit": 6}, file)
+with open("backup.json", "w") as file:
+    json.dump({**plant, "basins": [*basins[:2], {**basins[2], "backup_residual": "spare"}]}, file)
 
 # The usual CT is 60, which earns 2 in each basin.
 with open("table.csv", "w") as file:
@@ -47,6 +50,13 @@ with open("log.csv", "w") as file:
             rows = re.sub(r"(DATE 22:.*-flow),600", r"\1,0", rows)
         file.write(rows.replace("DATE", day))
 
+# The spare reads low all year, and earns 1, which only shows while it's in use.
+with open("spare.csv", "w") as file:
+    file.write("time,sensor,value\n")
+    file.writelines(f"{day} {minute // 60:02}:{minute % 60:02}:30,spare,1\n"
+                    for day in days for minute in range(1440))
+backed_up = {**expected, "2026-09-09": "credit 5, worst at 10:04:14 UTC, no gaps"}
+
 with open("stops.csv", "w") as file:
     file.write("from,until\n")
     file.writelines(f"{day} 21:00,{next_day} 07:00\n" for day, next_day in zip(days, days[1:]))
@@ -72,6 +82,8 @@ def lines(by_day):
     return [f"{day}  {line}" for day, line in by_day.items()]
 
 
-plain, full = map(finish, [start("--plant plant.json"), start("--plant permit.json --shutdowns stops.csv")])
+plain, full, spare = map(finish, [start("--plant plant.json"), start("--plant permit.json --shutdowns stops.csv"),
+                                  start("--plant backup.json spare.csv")])
 assert plain == (lines(expected), 0), plain
 assert full == (lines(judged) + [tally], 1), full
+assert spare == (lines(backed_up), 0), spare
