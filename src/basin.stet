@@ -121,6 +121,13 @@ pub fn Basin.outcome(self, credits: CreditTable, now: Moment) -> Outcome {
     }
   }
 
+  // Nor while neither analyzer has a fresh, valid reading, and the gap has the usual one's cause.
+  claim if not has_residual(@sensors.residual, now) and not @has_good_backup(now) {
+    result.credit() == 0
+      and result is :gap(:sensors(faults))
+      and faults.residual == (@sensors.residual.status(now).fault() else :invalid)
+  }
+
   // Nor while its flow, as it was logged, is below its least flow by however little.
   claim if @sensors.flow.status(now) is :good(flow)
       and measured.excess(flow, @tank.least_flow) < 0 {
@@ -195,6 +202,47 @@ pub fn Basin.next_change(self, now: Moment, limit: Moment) -> Moment {
   change = @sensors.ph.next_change(now, change)
   if @backup_residual is some(backup) { change = backup.next_change(now, change) }
   @sensors.residual.next_change(now, change)
+}
+
+spec fn Basin.without_backup(self) -> Basin { Basin { ..self, backup_residual: none } }
+
+// So a backup can't hide a low reading from the usual sensor.
+pub proof fn a_backup_changes_nothing_while_the_usual_sensor_is_good(
+  basin: Basin,
+  credits: CreditTable,
+  now: Moment,
+) {
+  require has_residual(basin.sensors.residual, now)
+
+  claim not basin.uses_backup(now)
+  claim basin.statuses(now) == basin.without_backup().statuses(now)
+  claim basin.outcome(credits, now) == basin.without_backup().outcome(credits, now)
+}
+
+// Otherwise, the basin is shown and rated just as if a good backup were its usual sensor.
+pub proof fn a_good_backup_stands_in(
+  basin: Basin,
+  swapped: Basin,
+  credits: CreditTable,
+  now: Moment,
+) {
+  require not has_residual(basin.sensors.residual, now)
+  require basin.backup_residual is some(backup)
+    and has_residual(backup, now)
+    and identical(swapped, Basin {
+      ..basin,
+      sensors: PerQuantity { ..basin.sensors, residual: backup },
+      backup_residual: none,
+    })
+
+  claim basin.statuses(now) == swapped.statuses(now)
+  claim basin.outcome(credits, now) == swapped.outcome(credits, now)
+}
+
+// Naming a backup can't cost the plant credit, whatever it logs.
+pub proof fn a_backup_never_lowers_the_credit(basin: Basin, credits: CreditTable, now: Moment) {
+  claim basin.outcome(credits, now).credit()
+    >= basin.without_backup().outcome(credits, now).credit()
 }
 
 // Whether `raised` is the same basin, with the same least flow or a higher one.

@@ -71,6 +71,12 @@ pub fn parse(text: Str) -> Plant {
 
   var basins = List<BasinPlan>(), names = Set<Text>(), basin_by_residual = Map<Text, Text>()
   for entry in file.basins {
+    // Every analyzer so far is in the map, so one that isn't there is new.
+    invariant every basin in basins {
+      basin_by_residual.has(basin.sensor_names.residual)
+        and if basin.backup_residual is some(backup) { basin_by_residual.has(backup) }
+    }
+
     // A basin that's listed twice would earn its credit twice.
     if names.has(entry.name) {
       fail BadInput { message: "basin \"{entry.name}\" is listed twice" }
