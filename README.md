@@ -40,11 +40,29 @@ closed pipe gives 141.
   decimal places.
 - `basins`, which are in series and have vertical walls. Each has a `name`, either `length_m` and
   `width_m` or `diameter_m`, a `depth_m`, a `baffling_factor` above 0 and up to 1 for the water that
-  takes shortcuts, and the names of its five `sensors`.
+  takes shortcuts, and the names of its five `sensors`. It may also have a `least_flow_m3h` and a
+  `backup_residual`.
 
 **Each basin needs its own residual sensor,** at its outlet, and a plant in which two name the same
 one is refused. If you have one analyzer, list only the basin whose outlet it's at. Basins can share
 the other four sensors.
+
+**A basin may have a backup analyzer,** named beside its `baffling_factor`, as in
+`"backup_residual": "CL-1B"`. Its readings follow a residual's rules for range, rounding and age, and
+count in finding the first and last day.
+- While the usual sensor has a fresh, valid reading, that's used, whatever the backup shows.
+- While the usual one is at fault for any cause, the backup's fresh, valid reading is used, even if
+  it was taken before the fault began. That isn't a residual gap. At a day's worst moment, the table
+  of basins shows it as `1.2 (backup)`.
+- While both are at fault, it's a gap with the usual sensor's cause.
+
+An analyzer that just stops logging keeps its last reading until that goes stale, so log a blank for
+it to hand over at once. A `backup_residual` is refused if it's blank, `null` or not text, or names a
+flow, level, temperature or pH sensor.
+
+**Basins can't share a backup,** or use each other's analyzers as one, since a log doesn't say which
+outlet a reading came from. If you move one spare between basins, log it under a different name at
+each, and log a blank when you take it away.
 
 **Give each basin a `least_flow_m3h`,** below which its flow counts as none. A dead meter often reads
 a little above 0, and without this, that trickle earns your table's top credit. Choose a flow that's
@@ -112,6 +130,8 @@ A basin earns nothing during a gap, which the report lists with one of these cau
 | level above the basin's depth | The level is more than `depth_m` |
 | temperature or pH outside the table | Nothing is extrapolated, in either direction |
 
+A residual sensor's fault is only a gap while the basin has no backup with a fresh, valid reading.
+
 If the flow stops at a time that you haven't listed, that day's credit is 0. A sensor's fault is a gap
 even while the plant is off. Only a reading's age makes it stale, so a frozen sensor that keeps
 logging one value goes on earning.
@@ -164,6 +184,11 @@ Proved, for any table, basins, readings and shutdowns once they've been read fro
 - **A basin.** It earns nothing while any of its sensors is missing, stale or otherwise at fault, and
   the gap names just those sensors. With five good readings, it earns what the table gives for
   their CT, or else has a gap with the right cause: no flow, too high a level, or outside the table.
+  Here a residual sensor and its backup count as one.
+- **A backup.** While the usual sensor has a fresh, valid reading, a backup changes none of the
+  basin's readings, CT, credit or gaps. Otherwise, a backup that has one is rated just as if it were
+  the usual sensor, and only then counts as in use. While neither has one, the basin earns nothing,
+  and the gap has the usual sensor's cause. A backup never lowers a basin's credit.
 - **The least flow.** While a basin's logged flow is below it, by however little, that basin earns
   nothing, and has a gap unless the plant is off. A flow exactly at it counts as usual, unless it's
   0. Setting or raising a least flow never raises a day's credit, unless the day's worst moment was
@@ -186,7 +211,8 @@ Proved, for any table, basins, readings and shutdowns once they've been read fro
   is also proved to run from when the clocks first show its date until they first show a later one.
   All of these take the built-in time zone rules as given.
 
-It's also proved that no plant is accepted in which two basins name the same residual sensor.
+It's also proved that no plant is accepted in which two basins name the same residual sensor, whether
+as the usual one or as a backup.
 
 The other proofs start after the files are read, and all stop before anything is printed.
 Only tested:
@@ -195,14 +221,14 @@ Only tested:
   and a huge one as out of range
 - that a good file is accepted and a bad one refused, such as a log with a date alone, and the
   warning about a log that's cut short
-- giving each basin its own sensors' readings and age limits
+- giving each basin its own sensors' readings and age limits, including its backup's
 - finding the first and last reading, applying `--from` and `--to`, and that the command reports
   and counts each day between them, with your shutdowns and your requirement
 - working out the stretches' lengths, and adding them up
-- the report's text, which includes rounding to two places, and the exit codes
+- the report's text, which includes rounding to two places and `(backup)`, and the exit codes
 
 test/model.py compares the exit code and every figure, gap and stretch that the built program prints
-with an independent model's, on 400 random plants. They have round and rectangular basins, with and
-without a least flow, shutdowns and a requirement, times with and without an offset, and six kinds of
-clock change. test/year.py runs it on a year of readings, with and without shutdowns and a
-requirement.
+with an independent model's, on 600 random plants. They have round and rectangular basins, with and
+without a least flow, a backup, shutdowns and a requirement, times with and without an offset, and
+six kinds of clock change. test/year.py runs it on a year of readings, with and without shutdowns, a
+requirement and a backup.
