@@ -186,30 +186,31 @@ Proved, for any table, basins, readings and shutdowns once they've been read fro
   their CT, or else has a gap with the right cause: no flow, too high a level, or outside the table.
   Here a residual sensor and its backup count as one.
 - **A backup.** While the usual sensor has a fresh, valid reading, a backup changes none of the
-  basin's readings, CT, credit or gaps. Otherwise, a backup that has one is rated just as if it were
-  the usual sensor, and only then counts as in use. While neither has one, the basin earns nothing,
-  and the gap has the usual sensor's cause. A backup never lowers a basin's credit.
+  basin's readings, CT, credit or gaps. While only the backup has one, the basin is rated on that
+  reading. While neither has one, the basin earns nothing, and the gap has the usual sensor's cause.
+  A backup never lowers a basin's credit at any moment. But its readings can add days to the report,
+  and those may be short.
 - **The least flow.** While a basin's logged flow is below it, by however little, that basin earns
   nothing, and has a gap unless the plant is off. A flow exactly at it counts as usual, unless it's
   0. Setting or raising a least flow never raises a day's credit, unless the day's worst moment was
   listed and is now off.
 - **Off time.** A moment is off just when a row covers it and every basin's flow reading is fresh,
   valid, and either 0 or below that basin's least flow. No other moment is left out of a day.
-- **A day.** It has no credit just when it's wholly off. Otherwise its credit is what the basins
-  earned together at one moment in it that wasn't off, no such moment was worse, and no earlier one
-  was as bad. Each basin's readings, contact time, CT and credit are those of that moment. Its gaps
-  are listed for the whole day, with their causes, once each and in order, apart from no flow while
-  the plant is off, and nothing else is listed.
+- **A day.** Its credit is the lowest total that the basins earned at any one moment when the plant
+  wasn't off, and only a wholly off day has none. Of moments that tie, the first is taken, and each
+  basin's readings, contact time, CT and credit are from that moment. Every gap in the day is listed
+  once, in order and with its cause, and nothing else is. No flow isn't a gap while the plant is off.
 - **The requirement.** A day is short just when one of its moments is, and off just when all are off.
   So it's met only if it reached the required credit whenever the plant wasn't off. Each short
   moment is in just one of its day's stretches, and no other moment is. A stretch is never split
   within a day, and has its own lowest total.
-- **The last line.** Adding a day to it counts that day once, under its verdict, and adds just that
-  day's short moments. Stretches that touch at midnight are joined, and the longest is found.
+- **The report's last line.** Each day that's counted adds one to its own verdict, and adds its short
+  moments and no others. Stretches that touch at midnight are joined, and the longest is found.
 - **The calendar.** In the years 1 to 9998, each moment from the first day to the last belongs to
   just one day, and the right day is found for a reading's moment. Before 9998, a day
   is also proved to run from when the clocks first show its date until they first show a later one.
-  All of these take the built-in time zone rules as given.
+  This relies on the time zone rules that are built into the program, which miss any later change
+  in the law.
 
 It's also proved that no plant is accepted in which two basins name the same residual sensor, whether
 as the usual one or as a backup.
@@ -220,7 +221,7 @@ Only tested:
   or not a number, and keeping a long reading as halfway between the six-place numbers around it,
   and a huge one as out of range
 - that a good file is accepted and a bad one refused, such as a log with a date alone, and the
-  warning about a log that's cut short
+  warning about a log that's cut short (a table that's cut short gets none)
 - giving each basin its own sensors' readings and age limits, including its backup's
 - finding the first and last reading, applying `--from` and `--to`, and that the command reports
   and counts each day between them, with your shutdowns and your requirement
