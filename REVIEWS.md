@@ -58,3 +58,74 @@ and a log's flow that's cut from 2400 to 24 is used, with a warning.
 - **Size:** 300,000 gaps, 200,000 shutdowns, a million repeats, 500,000 ignored names, a 30 MB number
   and a year mistyped as 9027 each took under 7 seconds. With no shared timestamps, time grows with
   about the square of the basins: three short days took 3 seconds for 10 basins, and 61 for 40.
+
+## 2027-01-06, second review, at 913b0be
+Two small bugs: one needs unlucky timing, and the other an invisible character. None was found in how
+credit is worked out. The code hasn't changed, so the bug above is still open.
+
+### Bug: a log that's overwritten while it's read can give a met day that neither version supports
+Here old.csv and new.csv have the same rows, with a residual of 0 last in one and first in the other.
+In a copy of example/:
+
+    sed 's/^{/{"required_credit":2,/' plant.json > permit.json
+    low='2027-01-04 09:00,CL-1,0'
+    yes '2027-01-04 00:00,CL-1,2' | head -n 3000000 > repeats
+    { echo time,sensor,value; cat repeats; echo "$low"; } > old.csv
+    { echo time,sensor,value; echo "$low"; cat repeats; } > new.csv
+    cp old.csv live.csv
+    (sleep 0.2; dd if=new.csv of=live.csv bs=1M conv=notrunc status=none) &
+    ../tmp/main --plant permit.json --table table.csv --summary --to 2027-01-04 \
+      hydraulics.csv analyzers.csv live.csv
+
+- **The right answer** is that of either file, which is credit 1, short for 2:50:00 and exit code 1,
+  or else a warning or a refusal. A log that's emptied while it's read is refused with `it's busy`.
+- **The program** gave credit 2, `met` and exit code 0, with nothing on standard error.
+
+An ordinary rewrite, which empties the file first, was refused in three tries. It too went unnoticed
+when the program was paused until the rewrite was done.
+
+### Bug: a sensor's name that's blank or padded is accepted if the space is a no-break one
+Such a space can come with a name that's pasted from a web page. In a copy of example/:
+
+    sed 's/0\.5,/& "backup_residual": "\\u00a0",/' plant.json > blank.json
+    ../tmp/main --plant blank.json --table table.csv --summary hydraulics.csv analyzers.csv
+
+- **The right answer** is exit code 2, naming the field, as for `" "`. README.md says that a blank
+  backup is refused, and NOTES.md that any sensor's name with spaces around it is.
+- **The program** printed the report, with exit code 0 and no warning. It did the same for `"\u3000"`
+  and `"CL-1B\u00a0"`.
+
+This usually just loses credit. But with the usual analyzer named `"R\u00a0"`, its reading of 0.1 under
+`R` was ignored, and the backup's 2 made a short day met. `R` was listed as ignored.
+
+### For the owner to decide
+Each of these follows the rules as written, but could hurt. All were seen with exit code 0.
+1. **An analyzer's error code can earn credit.** A residual of 99.9 is in range. With it, a flow of
+   20,000 m³/h was `credit 2, … no gaps, met`, where a residual of 2 earned 0. Should a basin have a
+   highest believable residual?
+2. **A copied basin can earn on another's water level.** With the residual sensor changed but the
+   level sensor forgotten, a basin at 1 m was rated at 4 m, and the day went from 2 and short to 4 and
+   met. The only sign is that its own level sensor is listed as ignored.
+3. **A day can be met before it's over.** With age limits of a day and readings up to 11:00, a report
+   that was run before noon called that same day met. Nothing says where the logs end.
+4. **A mistyped shutdown hides a dead meter.** With `2072` for `2027` in a row's `until`, and a meter
+   that logs 0, a day went from `short for 18:00:00` to `off all day`. A row can be of any length.
+5. **A slip in the credit of a table's highest CT isn't caught.** With 30 for 3, a day went from 3 and
+   short to 30 and met.
+6. **An hourly log that writes `03-00` for 03:00 is read as UTC,** with no warning. In Chicago, that
+   moved a low hour into the day before, and its own day was met. This follows the settled rule on
+   offsets, but README.md only warns of spans.
+
+### What was tried
+- **Files in use:** a log that's renamed over, deleted or added to while it's read gives the answer for
+  the file as it was opened. Also 14,400 logs with only 256 open files allowed, a pipe that stalls for
+  70 seconds, and the report fed back as a log.
+- **Interruptions:** three signals while reading and while writing, a full, closed or slow standard
+  error, and a slow output that doesn't block. No unfinished report had exit code 0 or 1.
+- **Damage:** 20,000 runs with random bytes changed in the plant, table, log or shutdowns. None
+  panicked, printed a report with exit code 2, or passed on an escape character.
+- **Numbers:** 100,000 long readings near the limits, in four spellings, were all shown as exact
+  fractions say they should be rounded.
+- **Times and options:** zone tags, leap seconds, 24:00 at a clock change, an analyzer and its backup
+  both in the hour that comes twice, and 35 odd options and plant values.
+- **Size:** a table of 1.4 million rows, with 200 days of one-minute readings, took 2 seconds.
