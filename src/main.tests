@@ -813,6 +813,136 @@ test "there's one gap, with the usual analyzer's cause, while the backup is at f
   )
 }
 
+test "a backup doesn't hide a residual that's too low to measure" with scenarios {
+  readings = [
+    "2027-01-04 00:00,FT-1,800",
+    "2027-01-04 00:00,CL-1,2",
+    "2027-01-04 00:00,CL-1B,2",
+    "2027-01-04 08:00,CL-1,<0.05",
+    "2027-01-04 12:00,CL-1,2",
+  ]
+  with_operation(readings, basins: [backed_up_tank], required: "2", scene: () => {
+    expect run_command("{settings} log.csv") == CommandResult {
+      exit_code: 1,
+      stdout: """
+        2027-01-04  credit 0, worst at 08:00:00 CST, 1 gap, short for 4:00:00
+
+          basin  flow m³/h  level m  °C  pH  residual mg/L  contact min  CT  credit
+          tank         800        4  10   7        invalid        30.00   -       0
+
+          gap in  from          until          length  cause
+          tank    08:00:00 CST  12:00:00 CST  4:00:00  residual invalid
+
+          plant  from          until          length  lowest
+          short  08:00:00 CST  12:00:00 CST  4:00:00       0
+
+        required 2: 0 met, 1 short, 0 off; short for 4:00:00 in all, 4:00:00 at longest
+
+        """,
+    }
+  })
+}
+
+test "a backup covers an impossible number only once that's stale, and doesn't cover a conflict"
+    with scenarios {
+  readings = [
+    "2027-01-04 00:00,FT-1,800",
+    "2027-01-04 00:00,CL-1,2",
+    "2027-01-04 00:00,CL-1B,2",
+    "2027-01-04 06:00,CL-1,-0.01",
+    "2027-01-04 07:00,CL-1B,2",
+    "2027-01-04 13:00,CL-1B,1.5",
+    "2027-01-04 18:00,CL-1,0.1",
+    "2027-01-04 18:00,CL-1,0.2",
+    "2027-01-04 19:00,CL-1,2",
+  ]
+  with_operation(
+    readings,
+    basins: [backed_up_tank],
+    required: "1",
+    residual_stale_after: 28800,
+    scene: () => {
+      expect run_command("{settings} log.csv") == CommandResult {
+        exit_code: 1,
+        stdout: """
+          2027-01-04  credit 0, worst at 06:00:00 CST, 2 gaps, short for 9:00:00
+
+            basin  flow m³/h  level m  °C  pH  residual mg/L  contact min  CT  credit
+            tank         800        4  10   7        invalid        30.00   -       0
+
+            gap in  from          until          length  cause
+            tank    06:00:00 CST  14:00:00 CST  8:00:00  residual invalid
+            tank    18:00:00 CST  19:00:00 CST  1:00:00  residual conflicting
+
+            plant  from          until          length  lowest
+            short  06:00:00 CST  14:00:00 CST  8:00:00       0
+            short  18:00:00 CST  19:00:00 CST  1:00:00       0
+
+          required 1: 0 met, 1 short, 0 off; short for 9:00:00 in all, 8:00:00 at longest
+
+          """,
+      }
+    },
+  )
+}
+
+test "a backup doesn't hide a low reading in the hour that comes twice" with scenarios {
+  readings = [
+    "2026-11-01 00:00,FT-1,800",
+    "2026-11-01 00:00,CL-1,2",
+    "2026-11-01 00:00,CL-1B,2",
+    "2026-11-01 01:30,CL-1,0.1",
+    "2026-11-01 03:00,CL-1,2",
+  ]
+  with_operation(
+    readings,
+    basins: [backed_up_tank],
+    start: "2026-11-01",
+    required: "2",
+    scene: () => {
+      expect run_command("{settings} log.csv") == CommandResult {
+        exit_code: 1,
+        stdout: """
+          2026-11-01  credit 0, worst at 01:30:00 CDT, 1 gap, short for 2:30:00
+
+            basin  flow m³/h  level m  °C  pH  residual mg/L  contact min  CT  credit
+            tank         800        4  10   7      ambiguous        30.00   -       0
+
+            gap in  from          until          length  cause
+            tank    01:30:00 CDT  03:00:00 CST  2:30:00  residual ambiguous
+
+            plant  from          until          length  lowest
+            short  01:30:00 CDT  03:00:00 CST  2:30:00       0
+
+          required 2: 0 met, 1 short, 0 off; short for 2:30:00 in all, 2:30:00 at longest
+
+          """,
+      }
+    },
+  )
+}
+
+test "an analyzer that logs Bad hands over to its backup only when it logs a blank" with scenarios {
+  readings = [
+    "2027-01-04 00:00,FT-1,800",
+    "2027-01-04 00:00,CL-1,2",
+    "2027-01-04 09:55,CL-1B,2",
+    "2027-01-04 10:00,CL-1,Bad",
+    "2027-01-04 10:05,CL-1,",
+    "2027-01-04 10:30,CL-1,2",
+  ]
+  with_operation(readings, basins: [backed_up_tank], required: "2", scene: () => {
+    expect run_command("{settings} --summary log.csv") == CommandResult {
+      exit_code: 1,
+      stdout: """
+        2027-01-04  credit 0, worst at 10:00:00 CST, 1 gap, short for 0:05:00
+        required 2: 0 met, 1 short, 0 off; short for 0:05:00 in all, 0:05:00 at longest
+
+        """,
+    }
+  })
+}
+
 test "a backup's reading counts in finding the last day, and it isn't listed as ignored"
     with scenarios {
   readings = [
