@@ -3,7 +3,7 @@ import ./contact { Tank }
 import ./credit_table { CreditTable }
 import ./measured { Measured }
 import ./quantities { Credit, Ct, Number, PerQuantity, Quantity }
-import ./series { Fault, Series, Status }
+import ./series { Fault, Reading, Series, Status }
 
 // Basins can share a sensor, such as the plant's flow meter.
 pub data Basin {
@@ -31,6 +31,11 @@ pub fn Outcome.credit(self) -> Credit {
 // Whether a residual sensor has a fresh, valid reading.
 spec fn has_residual(sensor: Series, now: Moment) -> Bool {
   sensor.status(now) is :good(reading) and 0 <= reading <= 100
+}
+
+// Why it has none. A fresh number that's out of range is invalid.
+spec fn residual_fault(sensor: Series, now: Moment) -> Fault? {
+  if has_residual(sensor, now) { none } else { some(sensor.status(now).fault() else :invalid) }
 }
 
 spec fn Basin.has_good_backup(self, now: Moment) -> Bool {
@@ -125,7 +130,13 @@ pub fn Basin.outcome(self, credits: CreditTable, now: Moment) -> Outcome {
   claim if not has_residual(@sensors.residual, now) and not @has_good_backup(now) {
     result.credit() == 0
       and result is :gap(:sensors(faults))
-      and faults.residual == (@sensors.residual.status(now).fault() else :invalid)
+      and faults.residual == residual_fault(@sensors.residual, now)
+  }
+
+  // Nor while the usual analyzer is invalid, conflicting or ambiguous, whatever the backup shows.
+  claim if residual_fault(@sensors.residual, now) is some(fault)
+      and fault is :invalid | :conflicting | :ambiguous {
+    result.credit() == 0 and result is :gap(:sensors(faults)) and faults.residual == fault
   }
 
   // Nor while its flow, as it was logged, is below its least flow by however little.
@@ -216,6 +227,21 @@ pub proof fn a_backup_changes_nothing_while_the_usual_sensor_is_good(
 
   claim not basin.uses_backup(now)
   claim basin.statuses(now) == basin.without_backup().statuses(now)
+  claim basin.outcome(credits, now) == basin.without_backup().outcome(credits, now)
+}
+
+// Whatever the usual analyzer logs, other than a blank, may mean "low". So no backup can hide it
+// before it has reached the age limit.
+pub proof fn a_backup_hides_nothing_that_was_logged(
+  basin: Basin,
+  credits: CreditTable,
+  now: Moment,
+  latest: Reading,
+) {
+  require basin.sensors.residual.readings.has(latest)
+  require basin.sensors.residual.is_latest(latest, now)
+  require latest.status != :bad(:missing) and now - latest.at < basin.sensors.residual.stale_after
+
   claim basin.outcome(credits, now) == basin.without_backup().outcome(credits, now)
 }
 

@@ -1,5 +1,4 @@
 import ./samples { minute, one_column, sensor, steady_basin, with_residuals }
-import ./series { Reading }
 
 test "readings with different timestamps are used together while all are fresh" {
   var basin = steady_basin()

@@ -190,7 +190,7 @@ def rate_steps(plant, basin, table, logs, steps):
 
     def readings_at(step):
         logged = {quantity: value(name, quantity, step) for quantity, name in basin["sensors"].items()}
-        if "backup_residual" in basin and isinstance(logged["residual"], str):
+        if "backup_residual" in basin and logged["residual"] in ("missing", "stale"):
             spare = value(basin["backup_residual"], "residual", step)
             if not isinstance(spare, str):
                 return {**logged, "residual": spare}, True
@@ -432,7 +432,7 @@ for seed in range(600):
     seen["backups with credit"] += sum(line[0] == "basin" and isinstance(line[6], tuple) and line[-1] > 0
                                        for line in expected)
     backed_up = {basin["name"] for basin in plant["basins"] if "backup_residual" in basin}
-    seen["both analyzers at fault"] += sum(line[0] == "gap" and line[1] in backed_up and "residual" in line[-1]
+    seen["residual gaps despite a backup"] += sum(line[0] == "gap" and line[1] in backed_up and "residual" in line[-1]
                                            for line in expected)
     seen[calendar.time_zone] += 1
     seen.update(line[0] for line in expected if line[0] in ("off day", "off", "short"))
@@ -445,6 +445,6 @@ for seed in range(600):
 for kind in ["days with credit", "round basins with credit", "missing", "stale", "invalid", "conflicting",
              "ambiguous", "no", "depth", "table", "flows just below the least", "off day", "off",
              "short", "days met though partly off", "short until midnight", "backups with credit",
-             "both analyzers at fault",
+             "residual gaps despite a backup",
              *(each.time_zone for each in CALENDARS)]:
     assert seen[kind] >= 20, f"only {seen[kind]} of {kind}"
