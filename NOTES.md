@@ -1,16 +1,14 @@
 # Notes
 
 ## Open questions for the owner
-- Do you move one spare analyzer between basins? Its log doesn't say which outlet it was at, so it
-  could earn credit for both, against rule 12. For now, a plant is refused if one basin's backup is
-  another's backup or usual residual sensor. Log the spare under a different name at each basin.
+None.
 
 ## Rules that must always hold
 1. A reading between table entries gets the least favorable neighboring value.
 2. Nothing is extrapolated: I never get a credit that my table doesn't give.
 3. Contact time is volume over flow, times the baffling factor, and rounding never adds to it.
-4. A basin earns nothing while any of its sensors is missing or stale. Its usual residual sensor
-   and its backup count as one, so it earns nothing while neither has a fresh, valid reading.
+4. A basin earns nothing while any of its sensors is missing or stale, unless that's its usual
+   residual sensor and its backup has a fresh, valid reading.
 5. The report shows every gap, except for no flow while the plant is off. Time that a backup covers
    isn't a residual gap.
 6. A day is reported at its worst moment while the plant wasn't off, however brief that moment was.
@@ -26,6 +24,7 @@
 14. A day is met only if it reached the required credit at every moment when the plant wasn't off.
 15. Every short moment is shown and counted once, and no other is.
 16. A backup changes nothing while the usual residual sensor has a fresh, valid reading.
+17. A basin earns nothing while its usual analyzer is invalid, conflicting or ambiguous.
 
 ## Other rules
 - If the clocks show midnight twice, the day starts at the first. A date that they skip isn't

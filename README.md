@@ -51,14 +51,18 @@ the other four sensors.
 `"backup_residual": "CL-1B"`. Its readings follow a residual's rules for range, rounding and age, and
 count in finding the first and last day.
 - While the usual sensor has a fresh, valid reading, that's used, whatever the backup shows.
-- While the usual one is at fault for any cause, the backup's fresh, valid reading is used, even if
+- While the usual one is missing or stale, the backup's fresh, valid reading is used, even if
   it was taken before the fault began. That isn't a residual gap. At a day's worst moment, the table
   of basins shows it as `1.2 (backup)`.
+- While the usual one is invalid, conflicting or ambiguous, it's a gap with that cause, whatever the
+  backup shows, since an odd reading such as `<0.05` may mean "low". An impossible number, such as
+  `-9999`, still goes stale, and then the backup may stand in.
 - While both are at fault, it's a gap with the usual sensor's cause.
 
-An analyzer that just stops logging keeps its last reading until that goes stale, so log a blank for
-it to hand over at once. A `backup_residual` is refused if it's blank, `null` or not text, or names a
-flow, level, temperature or pH sensor.
+**An analyzer that logs `Bad` during calibration needs a blank to hand over,** logged after the `Bad`.
+One that just stops logging keeps its last reading until that goes stale, so log a blank for it to
+hand over at once. A `backup_residual` is refused if it's blank, `null` or not text, or names a flow,
+level, temperature or pH sensor.
 
 **Basins can't share a backup,** or use each other's analyzers as one, since a log doesn't say which
 outlet a reading came from. If you move one spare between basins, log it under a different name at
@@ -130,7 +134,7 @@ A basin earns nothing during a gap, which the report lists with one of these cau
 | level above the basin's depth | The level is more than `depth_m` |
 | temperature or pH outside the table | Nothing is extrapolated, in either direction |
 
-A residual sensor's fault is only a gap while the basin has no backup with a fresh, valid reading.
+A residual sensor that's missing or stale isn't a gap while its backup has a fresh, valid reading.
 
 If the flow stops at a time that you haven't listed, that day's credit is 0. A sensor's fault is a gap
 even while the plant is off. Only a reading's age makes it stale, so a frozen sensor that keeps
@@ -184,10 +188,12 @@ Proved, for any table, basins, readings and shutdowns once they've been read fro
 - **A basin.** It earns nothing while any of its sensors is missing, stale or otherwise at fault, and
   the gap names just those sensors. With five good readings, it earns what the table gives for
   their CT, or else has a gap with the right cause: no flow, too high a level, or outside the table.
-  Here a residual sensor and its backup count as one.
+  Here a backup that's standing in counts as the residual sensor.
 - **A backup.** While the usual sensor has a fresh, valid reading, a backup changes none of the
-  basin's readings, CT, credit or gaps. While only the backup has one, the basin is rated on that
-  reading. While neither has one, the basin earns nothing, and the gap has the usual sensor's cause.
+  basin's readings, CT, credit or gaps. While the usual one is missing or stale and the backup has
+  such a reading, the basin is rated on that. While the usual one is invalid, conflicting or
+  ambiguous, or both are at fault, the basin earns nothing, and the gap has the usual sensor's cause.
+  So a backup hides nothing that the usual one last logged, except a blank, before its age limit.
   A backup never lowers a basin's credit at any moment. But its readings can add days to the report,
   and those may be short.
 - **The least flow.** While a basin's logged flow is below it, by however little, that basin earns
@@ -229,7 +235,7 @@ Only tested:
 - the report's text, which includes rounding to two places and `(backup)`, and the exit codes
 
 test/model.py compares the exit code and every figure, gap and stretch that the built program prints
-with an independent model's, on 600 random plants. They have round and rectangular basins, with and
+with an independent model's, on 750 random plants. They have round and rectangular basins, with and
 without a least flow, a backup, shutdowns and a requirement, times with and without an offset, and
 six kinds of clock change. test/year.py runs it on a year of readings, with and without shutdowns, a
 requirement and a backup.

@@ -38,6 +38,10 @@ spec fn residual_fault(sensor: Series, now: Moment) -> Fault? {
   if has_residual(sensor, now) { none } else { some(sensor.status(now).fault() else :invalid) }
 }
 
+spec fn is_missing_or_stale(sensor: Series, now: Moment) -> Bool {
+  sensor.status(now) is :bad(:missing | :stale)
+}
+
 spec fn Basin.has_good_backup(self, now: Moment) -> Bool {
   @backup_residual is some(backup) and has_residual(backup, now)
 }
@@ -45,7 +49,7 @@ spec fn Basin.has_good_backup(self, now: Moment) -> Bool {
 // What was logged by the sensor that counts at this moment.
 spec fn Basin.logged(self, quantity: Quantity, now: Moment) -> Status<Measured> {
   if quantity is :residual
-      and not has_residual(@sensors.residual, now)
+      and is_missing_or_stale(@sensors.residual, now)
       and @backup_residual is some(backup)
       and has_residual(backup, now) {
     backup.status(now)
@@ -65,15 +69,16 @@ fn Basin.status_of(self, sensor: Series, quantity: Quantity, now: Moment) -> Sta
   }
 }
 
-// The backup's reading, if it's in use: it has to be good while the usual sensor's isn't.
+// The backup's reading, if it's in use: it has to be good while the usual sensor is missing or
+// stale. Any other fault may mean that the residual is low, as `<0.05` does.
 fn Basin.backup_reading(self, now: Moment) -> Number? {
   backup = try @backup_residual
-  if @status_of(@sensors.residual, :residual, now) is :good(_) { return none }
+  if @sensors.residual.status(now) is not :bad(:missing | :stale) { return none }
   if @status_of(backup, :residual, now) is :good(residual) { residual } else { none }
 }
 
 pub fn Basin.uses_backup(self, now: Moment) -> Bool {
-  claim result == (not has_residual(@sensors.residual, now) and @has_good_backup(now))
+  claim result == (is_missing_or_stale(@sensors.residual, now) and @has_good_backup(now))
 
   @backup_reading(now) is not none
 }
@@ -240,19 +245,21 @@ pub proof fn a_backup_hides_nothing_that_was_logged(
 ) {
   require basin.sensors.residual.readings.has(latest)
   require basin.sensors.residual.is_latest(latest, now)
-  require latest.status != :bad(:missing) and now - latest.at < basin.sensors.residual.stale_after
+  require latest.status is not :bad(:missing | :stale)  // read_status gives these only for a blank
+  require now - latest.at < basin.sensors.residual.stale_after
 
   claim basin.outcome(credits, now) == basin.without_backup().outcome(credits, now)
 }
 
-// Otherwise, the basin is shown and rated just as if a good backup were its usual sensor.
+// While the usual sensor is missing or stale, the basin is shown and rated just as if a good backup
+// were that sensor.
 pub proof fn a_good_backup_stands_in(
   basin: Basin,
   swapped: Basin,
   credits: CreditTable,
   now: Moment,
 ) {
-  require not has_residual(basin.sensors.residual, now)
+  require is_missing_or_stale(basin.sensors.residual, now)
   require basin.backup_residual is some(backup)
     and has_residual(backup, now)
     and identical(swapped, Basin {

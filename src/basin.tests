@@ -84,7 +84,9 @@ fn faulty_analyzers() -> List<(Frozen<Series>, Fault)> {
   [
     (sensor([]), :missing),
     (sensor([(1, 2)]), :missing),
+    (sensor_showing(:bad(:missing)), :missing),
     (sensor([(-60, 2)]), :stale),
+    (sensor([(-60, -9999)]), :stale),
     (sensor([(0, -0.0000005)]), :invalid),
     (sensor([(0, 100.0000005)]), :invalid),
     (sensor_showing(:bad(:invalid)), :invalid),
@@ -100,11 +102,17 @@ test "a good residual is used, even if it's 0, whether the backup is higher, low
   expect basin.outcome(one_column(), minute(0)) == expected
 }
 
-test "the backup's earlier reading is used, rounded down, whatever the usual sensor's fault" {
+test "the backup's earlier reading is used, rounded down, just if the usual one is missing or stale" {
+  (usual, fault) = each(faulty_analyzers())
   var basin = steady_basin()
-  basin.sensors.residual = each(faulty_analyzers()).0
+  basin.sensors.residual = usual
   basin.backup_residual = sensor([(-59, 1.9999995)])
-  expect basin.outcome(one_column(), minute(0)) == :rated(79.99996, 1)
+  outcome = basin.outcome(one_column(), minute(0))
+  if fault is :missing | :stale {
+    expect outcome == :rated(79.99996, 1)
+  } else {
+    expect outcome is :gap(:sensors(faults)) and faults.residual == fault
+  }
 }
 
 test "while both analyzers are at fault, the gap has the usual one's cause" {

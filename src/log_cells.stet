@@ -44,6 +44,9 @@ pub fn read_time(text: Str, time_zone: zone.Zone) -> LoggedTime {
 
 // Anything but a number is the sensor's fault and not the file's, as with a historian's "Bad".
 pub fn read_status(text: Str) -> Status<Measured> {
+  // Nothing but a blank lets a backup stand in at once.
+  claim (result is :bad(:missing | :stale)) == text.is_empty()
+
   if text.is_empty() { return :bad(:missing) }
   :good(read_number(text) else return :bad(:invalid))
 }

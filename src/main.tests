@@ -698,9 +698,8 @@ test "each basin's own backup is rounded and judged as usual" with scenarios {
     "2027-01-04 00:00,CL-2,2",
     "2027-01-04 00:00,CL-1B,1.9999999",
     "2027-01-04 00:00,CL-2B,1",
-    "2027-01-04 08:00,CL-1,-9999",
-    "2027-01-04 09:00,CL-2,2",
-    "2027-01-04 09:00,CL-2,2.1",
+    "2027-01-04 08:00,CL-1,",
+    "2027-01-04 09:00,CL-2,",
     "2027-01-04 10:00,CL-1,2",
     "2027-01-04 11:00,CL-2,2",
   ]
@@ -722,6 +721,48 @@ test "each basin's own backup is rounded and judged as usual" with scenarios {
           short  09:00:00 CST  10:00:00 CST  1:00:00       2
 
         required 3: 0 met, 1 short, 0 off; short for 1:00:00 in all, 1:00:00 at longest
+
+        """,
+    }
+  })
+}
+
+test "each basin has a gap with its own analyzer's cause, though both backups are good"
+    with scenarios {
+  readings = [
+    "2027-01-04 00:00,FT-1,800",
+    "2027-01-04 00:00,CL-1,2",
+    "2027-01-04 00:00,CL-2,2",
+    "2027-01-04 00:00,CL-1B,1.9999999",
+    "2027-01-04 00:00,CL-2B,1",
+    "2027-01-04 08:00,CL-1,-9999",
+    "2027-01-04 09:00,CL-2,2",
+    "2027-01-04 09:00,CL-2,2.1",
+    "2027-01-04 10:00,CL-1,2",
+    "2027-01-04 11:00,CL-2,2",
+  ]
+  basins = [
+    basin_json("tank", backup: `"CL-1B"`),
+    basin_json("clearwell", residual: "CL-2", backup: `"CL-2B"`),
+  ]
+  with_operation(readings, basins: basins, required: "3", scene: () => {
+    expect run_command("{settings} log.csv") == CommandResult {
+      exit_code: 1,
+      stdout: """
+        2027-01-04  credit 0, worst at 09:00:00 CST, 2 gaps, short for 3:00:00
+
+          basin      flow m³/h  level m  °C  pH  residual mg/L  contact min  CT  credit
+          tank             800        4  10   7        invalid        30.00   -       0
+          clearwell        800        4  10   7    conflicting        30.00   -       0
+
+          gap in     from          until          length  cause
+          tank       08:00:00 CST  10:00:00 CST  2:00:00  residual invalid
+          clearwell  09:00:00 CST  11:00:00 CST  2:00:00  residual conflicting
+
+          plant  from          until          length  lowest
+          short  08:00:00 CST  11:00:00 CST  3:00:00       0
+
+        required 3: 0 met, 1 short, 0 off; short for 3:00:00 in all, 3:00:00 at longest
 
         """,
     }
@@ -955,10 +996,26 @@ test "a backup's reading counts in finding the last day, and it isn't listed as 
     expect run_command("{settings} --summary log.csv") == CommandResult {
       stdout: """
         2027-01-04  credit 0, worst at 23:00:00 CST, 1 gap
-        2027-01-05  credit 1, worst at 00:00:00 CST, no gaps
+        2027-01-05  credit 0, worst at 00:00:00 CST, 1 gap
 
         """,
     }
+  })
+}
+
+test "a backup's first reading ends a gap that began with a blank" with scenarios {
+  readings = [
+    "2027-01-04 00:00,FT-1,800",
+    "2027-01-04 00:00,CL-1,2",
+    "2027-01-04 23:00,CL-1,",
+    "2027-01-05 00:00,CL-1B,1.2",
+  ]
+  with_operation(readings, basins: [backed_up_tank], scene: () => {
+    expect summary("log.csv") == """
+      2027-01-04  credit 0, worst at 23:00:00 CST, 1 gap
+      2027-01-05  credit 1, worst at 00:00:00 CST, no gaps
+
+      """
   })
 }
 

@@ -369,7 +369,7 @@ def add_operation(rng, calendar, plant, logs):
     return rng.choice([stops, stops, stops, None])
 
 
-def add_backups(rng, plant, logs):
+def add_backups(rng, plant, logs, outages):
     """Gives most basins a spare, which logs for a while, and takes their own analyzers out at times."""
     for basin in plant["basins"]:
         if rng.random() < 0.8:
@@ -384,7 +384,7 @@ def add_backups(rng, plant, logs):
                 start = rng.randint(-130, 90)
                 until = start + rng.choice([2, 12, 60])
                 logs[usual] = [line for line in logs[usual] if not start <= line[0] < until] + [
-                    (start, "utc", text) for text in rng.choice([[], [""], ["Bad"], ["-9999"], ["1", "2"]])]
+                    (start, "utc", text) for text in rng.choice(outages)]
 
 
 def run_program(rng, calendar, plant, table, logs, dates, stops):
@@ -414,13 +414,15 @@ def run_program(rng, calendar, plant, table, logs, dates, stops):
 
 CALENDARS = [Calendar(clock_change) for clock_change in CLOCK_CHANGES]
 seen = Counter()
-for seed in range(600):
+for seed in range(750):
     rng = random.Random(seed)
     case = random_case(rng)
     calendar, plant, _, logs, _ = case
     stops = add_operation(rng, calendar, plant, logs) if seed >= 200 else None
     if seed >= 400:
-        add_backups(rng, plant, logs)
+        # An odd reading is a gap, which is usually the day's worst moment. So the last plants start
+        # each outage with a blank, to have the backup's reading shown.
+        add_backups(rng, plant, logs, [[], [""], ["Bad"], ["-9999"], ["1", "2"]] if seed < 600 else [[""]])
     (exit_code, expected), actual = expected_report(*case, stops), run_program(rng, *case, stops)
     assert actual == (exit_code, expected), f"seed {seed}: expected {exit_code, expected}, but got {actual}"
     seen["days with credit"] += sum(line[0] == "day" and line[2] > 0 for line in expected)
