@@ -8,10 +8,12 @@ rounded, which must give the same gaps and never less credit.
 """
 import json
 import math
+import multiprocessing
 import os
 import random
 import re
 import subprocess
+import tempfile
 from collections import Counter, defaultdict, namedtuple
 from datetime import datetime, timedelta, timezone
 from fractions import Fraction
@@ -412,9 +414,9 @@ def run_program(rng, calendar, plant, table, logs, dates, stops):
     return ran.returncode, read_report(ran.stdout)
 
 
-CALENDARS = [Calendar(clock_change) for clock_change in CLOCK_CHANGES]
-seen = Counter()
-for seed in range(750):
+def check(seed):
+    """Compares one random case, and counts the kinds of line that it had."""
+    seen = Counter()
     rng = random.Random(seed)
     case = random_case(rng)
     calendar, plant, _, logs, _ = case
@@ -442,6 +444,16 @@ for seed in range(750):
         line[0] == "day" and "off for" in line[-1] and line[-1].endswith("met") for line in expected)
     seen["short until midnight"] += sum(line[0] == "short" and line[2] == "end of day" for line in expected)
     seen.update(word for line in expected if line[0] == "gap" for word in re.findall(r"\w+", line[-1]))
+    return seen
+
+
+def enter_own_folder():
+    os.chdir(tempfile.mkdtemp(dir="."))
+
+
+CALENDARS = [Calendar(clock_change) for clock_change in CLOCK_CHANGES]
+with multiprocessing.get_context("fork").Pool(4, enter_own_folder) as pool:
+    seen = sum(pool.imap(check, range(750)), Counter())
 
 # The cases would show little if every day earned nothing, or if a kind of gap never came up.
 for kind in ["days with credit", "round basins with credit", "missing", "stale", "invalid", "conflicting",
