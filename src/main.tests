@@ -145,6 +145,23 @@ test "a log whose last line has no line break is pointed out" with scenarios {
   })
 }
 
+test "a table whose last line has no line break is pointed out, and used as it stands"
+    with scenarios {
+  readings = ["2027-01-04 00:00,FT-1,800", "2027-01-04 00:00,CL-1,2"]
+  with_operation(readings, required: "3", scene: () => {
+    // The basin's CT is 60, so a CT of 65 here would have made the day short.
+    write_file("table.csv", "temperature_c,ph,credit,ct\n10,7,3,6")
+    expect run_command("{settings} --summary log.csv") == CommandResult {
+      stdout: """
+        2027-01-04  credit 3, worst at 00:00:00 CST, no gaps, met
+        required 3: 1 met, 0 short, 0 off
+
+        """,
+      stderr: "contact-credit: table.csv: the last line has no line break, so it may have been cut short\n",
+    }
+  })
+}
+
 test "a log is questioned if it's cut anywhere but at the end of a line" with scenarios {
   whole = each(
     "time,sensor,value\n2027-01-04 22:00,FT-1,2400\n",
