@@ -182,6 +182,32 @@ test "a log is questioned if it's cut anywhere but at the end of a line" with sc
   })
 }
 
+test "a table, log or list of shutdowns is used with a warning just if it ends within a line"
+    with scenarios {
+  (arguments, lines) = each(
+    ("--table cut.csv", ["temperature_c,ph,credit,ct", "10,7,2,45", "10,7,3,65"]),
+    ("--table cut.csv", ["\u{feff}temperature_c,ph,ct,credit", "", `10,7,65,"2.5"`]),
+    ("--table table.csv cut.csv", ["time,sensor,value", "2027-01-04 22:00,FT-1,2400"]),
+    ("--table table.csv --shutdowns cut.csv", ["until,from", "2027-01-05 06:30,2027-01-04 21:30"]),
+  )
+  whole = "{lines.join(each("\n", "\r\n"))}\n"
+  warning =
+    "contact-credit: cut.csv: the last line has no line break, so it may have been cut short\n"
+  with_example(() => {
+    for size in 1..=whole.size {
+      kept = whole.bytes[..size]
+      write_file("cut.csv", kept)
+      printed = run_command("--plant plant.json --summary {arguments} {example_logs}")
+      if printed.exit_code == 2 {
+        expect size < whole.size and printed.stdout == ""
+        expect printed.stderr.starts_with("contact-credit: cut.csv: ")
+      } else {
+        expect printed.stderr == if kept.ends_with("\n") { "" } else { warning }
+      }
+    }
+  })
+}
+
 test "a span of hours isn't taken for a time with an offset" with scenarios {
   with_example(() => {
     write_file("hourly.csv", "time,sensor,value\n2027-01-04 20:00-21:00,CL-1,0\n")
