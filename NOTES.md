@@ -25,6 +25,7 @@ None.
 15. Every short moment is shown and counted once, and no other is.
 16. A backup changes nothing while the usual residual sensor has a fresh, valid reading.
 17. A basin earns nothing while its usual analyzer is invalid, conflicting or ambiguous.
+18. No table, log or list of shutdowns whose last line has no line break is used without a warning.
 
 ## Other rules
 - If the clocks show midnight twice, the day starts at the first. A date that they skip isn't

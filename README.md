@@ -93,9 +93,6 @@ A date alone is refused, since it doesn't say when the reading was taken, so wri
 When the clocks go back, a local time in the hour that comes twice is a gap, whatever the order of
 the lines. Log with offsets, or in UTC with a `Z`, to avoid losing that day.
 
-If a log's last line has no line break, it's used as it stands, with a warning on standard error.
-Check that line: a flow of 2400 that was cut short reads as 24, and earns too much.
-
 **The shutdowns** are optional. `--shutdowns stops.csv` takes CSV with the columns `from,until`:
 
 ```text
@@ -111,6 +108,10 @@ in a log, except that a local time in the hour that comes twice is refused, so g
 basin's flow reading is fresh, valid, and either 0 or below that basin's least flow. Every other
 moment counts as usual, listed or not. So keep logging the flow while the plant is stopped: once that
 reading goes stale, the plant is no longer off.
+
+**If the last line of a table, a log or the shutdowns has no line break,** it's used as it stands,
+with a warning on standard error. Check that line: a flow of 2400 that was cut short reads as 24, or
+a table's CT of 65 as 6, and earns too much. A file that lost whole lines gets no warning.
 
 ## How the credit is worked out
 1. Each reading holds from its own time until that sensor's next one, or until it goes stale. So
@@ -227,7 +228,7 @@ Only tested:
   or not a number, and keeping a long reading as halfway between the six-place numbers around it,
   and a huge one as out of range
 - that a good file is accepted and a bad one refused, such as a log with a date alone, and the
-  warning about a log that's cut short (a table that's cut short gets none)
+  warning about a table, log or list of shutdowns that's cut short
 - giving each basin its own sensors' readings and age limits, including its backup's
 - finding the first and last reading, applying `--from` and `--to`, and that the command reports
   and counts each day between them, with your shutdowns and your requirement

@@ -5,6 +5,7 @@ import streams
 import system
 import time
 import ./calendar
+import ./credit_table { CreditTable }
 import ./day
 import ./input { BadInput, Rows }
 import ./log_cells
@@ -52,6 +53,14 @@ fn reading<T: Owned>(file: cli.File, read: fn(Path) -> T fails BadInput | io.Err
   }
 }
 
+// CSV allows a last line with no line break, but that's also the only sign that a flow of 24 was
+// going to be 2400. `lines` is one or more of the file's lines, with their endings.
+fn warn_if_cut_short(file: cli.File, lines: [u8]) {
+  if lines.last() is some(last) and last != '\n' {
+    warn("{file.text()}: the last line has no line break, so it may have been cut short")
+  }
+}
+
 // Passes on each line with its ending, which `io.Reader.each_line` would drop.
 fn each_line<E>(path: Path, handle: fn([u8]) fails E) {
   var source = io.reader(path), lines = streams.LineReader.new(system.no_limit)
@@ -64,14 +73,18 @@ fn each_row(file: cli.File, take rows: Rows, handle: fn(Rows) fails BadInput) {
   reading(file, path => {
     each_line(path, line => {
       if rows.add_line(line) { handle(rows) }
-
-      // CSV allows this, but it's also the only sign that a flow of 24 was going to be 2400.
-      if not line.ends_with("\n") {
-        warn("{file.text()}: the last line has no line break, so it may have been cut short")
-      }
+      warn_if_cut_short(file, line)
     })
 
     rows.finish()
+  })
+}
+
+fn read_table(file: cli.File) -> CreditTable {
+  reading(file, path => {
+    text = io.read_text(path)
+    warn_if_cut_short(file, text)
+    table_file.parse(text)
   })
 }
 
@@ -108,7 +121,7 @@ fn days_to_report(options: Options, gathered: Logs, site: Plant) -> (time.Date, 
 
 fn run(options: Options) -> Tally {
   site = reading(options.plant, path => plant.parse(io.read_text(path)))
-  credits = reading(options.credits, path => table_file.parse(io.read_text(path)))
+  credits = read_table(options.credits)
   listed = if options.shutdowns is some(file) { read_shutdowns(file, site) } else { TimeSet([]) }
   gathered = read_logs(options.logs, site)
 
