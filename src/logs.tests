@@ -1,6 +1,7 @@
 import time
 import ./input { BadInput }
 import ./plant as plant_file
+import ./samples { spaces }
 
 const example: Str = embed "../example/plant.json"
 
@@ -40,6 +41,25 @@ test "other sensors are ignored, and remembered" {
   logs = logs_of(["time,sensor,value\n2027-01-05 03:00,turbidity,0.1\n"])
   expect logs.ignored_sensors.keys() == ["turbidity"]
   expect logs.extent() is none
+}
+
+test "a reading counts whatever spaces are around its cells, in quotes or not" {
+  space = each(spaces)
+  (before, after) = each((space, ""), ("", space), (" {space}", "{space}{space} "))
+  quote = each("", `"`)
+  cells = ["2027-01-05T08:00Z", "CL-1", "0.1"].map(cell => "{quote}{before}{cell}{after}{quote}")
+  logs = logs_of(["time,sensor,value\n{cells.join(",")}\n"])
+  expect logs.ignored_sensors.is_empty()
+  expect logs.readings.get("CL-1") == [Reading { at: utc("08:00"), status: :good(0.1) }]
+}
+
+test "a value that's only a space is a blank, and a space inside a sensor's name stays" {
+  space = each(spaces)
+  logs = logs_of([
+    "time,sensor,value\n2027-01-05T08:00Z,CL-1,{space}\n2027-01-05T08:00Z,CL{space}-1,2\n",
+  ])
+  expect logs.readings.get("CL-1") == [Reading { at: utc("08:00"), status: :bad(:missing) }]
+  expect logs.ignored_sensors.keys() == ["CL{space}-1"]
 }
 
 test "a reading in the hour that comes twice is a fault both times, until the next reading" {

@@ -1083,6 +1083,38 @@ test "one spare can't earn credit for two basins" with scenarios {
   })
 }
 
+test "an analyzer's name with a no-break space is refused, as is a backup's that's a wide space"
+    with scenarios {
+  (basin, field) = each(
+    (basin_json("tank", residual: `CL-1\u00a0`, backup: `"CL-1B"`), "sensors.residual"),
+    (basin_json("tank", backup: `"\u3000"`), "backup_residual"),
+  )
+  readings = ["2027-01-04 00:00,FT-1,800", "2027-01-04 00:00,CL-1,0.1", "2027-01-04 00:00,CL-1B,2"]
+  with_operation(readings, basins: [basin], required: "2", scene: () => {
+    expect run_command("{settings} log.csv")
+      == refusal("plant.json: \"basins[0].{field}\": can't be blank or have spaces around it")
+  })
+}
+
+test "a low reading counts though its sensor's name has a no-break space after it" with scenarios {
+  readings = [
+    "2027-01-04 00:00,FT-1,800",
+    "2027-01-04 00:00,CL-1,2",
+    "2027-01-04 08:00,CL-1\u{a0},0.1",
+    "2027-01-04 12:00,\u{3000}CL-1,2\u{a0}",
+  ]
+  with_operation(readings, required: "2", scene: () => {
+    expect run_command("{settings} --summary log.csv") == CommandResult {
+      exit_code: 1,
+      stdout: """
+        2027-01-04  credit 0, worst at 08:00:00 CST, no gaps, short for 4:00:00
+        required 2: 0 met, 1 short, 0 off; short for 4:00:00 in all, 4:00:00 at longest
+
+        """,
+    }
+  })
+}
+
 test "a wrong command line is refused" with scenarios {
   with_example(() => {
     for (arguments, message) in [

@@ -1,3 +1,5 @@
+import ./samples { spaces }
+
 const example: Str = embed "../example/plant.json"
 
 // Returns what's wrong with the example after this edit.
@@ -115,6 +117,32 @@ test "a backup is optional, and is one of the plant's residual sensors" {
 test "a backup that's blank, null or not text is refused by the field's name" {
   value = each(`""`, `" "`, `"CL-1B "`, "null", "1", "true", `["CL-1B"]`, `{}`)
   expect problem(`"length_m"`, backed_up_by(value)).contains("backup_residual")
+}
+
+test "a name that's blank or padded with any kind of space is refused by its field" {
+  space = each(spaces + ["\n", "\r"])
+  backed_up = example.replace(`"length_m"`, backed_up_by(`"CL-1B"`))
+  for (name, field) in [
+    ("contact tank", "name"),
+    ("FT-1", "sensors.flow"),
+    ("LT-1", "sensors.level"),
+    ("TT-1", "sensors.temperature"),
+    ("PH-1", "sensors.ph"),
+    ("CL-1", "sensors.residual"),
+    ("CL-1B", "backup_residual"),
+  ] {
+    for written in [space, "{space}{name}", "{name}{space}"] {
+      expect parse(backed_up.replace("\"{name}\"", json.encode(written))) fails BadInput {
+        message: "\"basins[0].{field}\": can't be blank or have spaces around it",
+      }
+    }
+  }
+}
+
+test "a space inside a name stays" {
+  name = "CL{each(spaces)}1"
+  plant = parse(example.replace(`"CL-1"`, json.encode(name)))
+  expect plant.basins[0].sensor_names.residual == name
 }
 
 test "a backup that measures something else, in any basin, is refused by its name" {

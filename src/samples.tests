@@ -1,4 +1,4 @@
-// Small basins and a small table, for the tests of several modules.
+// Small basins, a small table and other samples, for the tests of several modules.
 import ./basin { Basin }
 import ./contact { Tank }
 import ./credit_table { CreditTable, Entry }
@@ -48,3 +48,30 @@ pub fn one_column() -> CreditTable {
     Entry { temperature: 10, ph: 7, ct: 120, credit: 3 },
   ])
 }
+
+// All that Unicode calls white space, except for the two that end a line of CSV.
+pub const spaces: List<Text> = [
+  "\t",
+  "\u{b}",
+  "\u{c}",
+  " ",
+  "\u{85}",
+  "\u{a0}",
+  "\u{1680}",
+  "\u{2000}",
+  "\u{2001}",
+  "\u{2002}",
+  "\u{2003}",
+  "\u{2004}",
+  "\u{2005}",
+  "\u{2006}",
+  "\u{2007}",
+  "\u{2008}",
+  "\u{2009}",
+  "\u{200a}",
+  "\u{2028}",
+  "\u{2029}",
+  "\u{202f}",
+  "\u{205f}",
+  "\u{3000}",
+]
