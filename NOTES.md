@@ -26,6 +26,7 @@ None.
 16. A backup changes nothing while the usual residual sensor has a fresh, valid reading.
 17. A basin earns nothing while its usual analyzer is invalid, conflicting or ambiguous.
 18. No table, log or list of shutdowns whose last line has no line break is used without a warning.
+19. Spaces around a sensor's name never cause a reading to be ignored.
 
 ## Other rules
 - If the clocks show midnight twice, the day starts at the first. A date that they skip isn't
@@ -38,8 +39,10 @@ None.
   level above the depth, and a temperature or pH outside the table.
 - While a residual sensor and its backup are both at fault, the gap has the usual one's cause, so a
   change in the backup's fault doesn't cut it.
-- A basin may name its own residual sensor as its backup, which changes nothing. A backup's name is
-  refused if it has spaces around it, as any sensor's is.
+- A basin may name its own residual sensor as its backup, which changes nothing.
+- A zero-width character, such as U+200B, isn't white space in Unicode, so it's part of a name.
+- Spaces aren't dropped from a CSV file's header, or from outside a cell's quotes, and only an
+  ordinary one can come between a date and its time. Such a file is refused.
 - Only a number goes stale, even an impossible one such as -9999. Any other fault lasts until the
   next reading.
 - A reading is invalid outside these ranges: flow 0 to 1,000,000,000 m³/h, level 0 to 1000 m,

@@ -109,6 +109,10 @@ basin's flow reading is fresh, valid, and either 0 or below that basin's least f
 moment counts as usual, listed or not. So keep logging the flow while the plant is stopped: once that
 reading goes stale, the plant is no longer off.
 
+**Any Unicode white space counts as a space,** including a no-break one. A basin's or sensor's name
+in the plant is refused if it's blank or has spaces around it. Around a cell in a CSV row, they're
+dropped. Inside a name they stay, and have to match exactly.
+
 **If the last line of a table, a log or the shutdowns has no line break,** it's used as it stands,
 with a warning on standard error. Check that line: a flow of 2400 that was cut short reads as 24, or
 a table's CT of 65 as 6, and earns too much. A file that lost whole lines gets no warning.

@@ -1,6 +1,7 @@
 // What the readers of the operator's files have in common.
 import csv
 import system
+import unicode
 
 // A mistake in a file. The caller knows which file it is.
 pub data BadInput { message: Text }
@@ -46,7 +47,7 @@ fn Rows.check_header(self) {
 
 // Returns the current row's cell, without the spaces around it.
 pub fn Rows.cell(self, column: Str) -> Str {
-  (@reader.get(column) else panic("the header has every column")).trim()
+  unicode.trim(@reader.get(column) else panic("the header has every column"))
 }
 
 pub fn Rows.bad_cell(self, column: Str, problem: Str) -> BadInput {

@@ -1,13 +1,14 @@
 // Reads the plant's description from its JSON file.
 import json { Json }
 import tzdata
+import unicode
 import zone
 import ./contact { BafflingFactor, Length, Tank }
 import ./input { BadInput }
 import ./quantities { Flow, PerQuantity, Quantity, RequiredCredit }
 
 type Name = Text
-  where not it.is_empty() and it == it.trim(), "can't be blank or have spaces around it"
+  where not it.is_empty() and it == unicode.trim(it), "can't be blank or have spaces around it"
 
 type Seconds = Int where it >= 1
 

@@ -20,6 +20,7 @@ test "a time is local unless it has an offset, and the columns come in either or
   expected = Period { from: utc("2026-11-01T03:00"), until: utc("2026-11-01T07:30") }
   expect period_on("2026-10-31 22:00,2026-11-01 01:30-06:00") == expected
   expect period_on("2026-11-01T07:30Z, 2026-10-31 22:00", header: "until,from") == expected
+  expect period_on("\u{a0}2026-10-31 22:00,2026-11-01T07:30Z\u{3000}") == expected
 }
 
 test "a local time in the hour that comes twice is refused" {

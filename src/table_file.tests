@@ -13,6 +13,11 @@ test "a spreadsheet's export is read, with its columns in any order" {
   ]
 }
 
+test "any kind of space around a cell is dropped" {
+  expect parse("{header}\u{a0}5,7\u{202f},\u{3000}9 ,1\u{b}\n").entries
+    == [Entry { temperature: 5, ph: 7, ct: 9, credit: 1 }]
+}
+
 test "a missing or extra column is refused" {
   expect problem(
     each("", "temperature_c,ph,ct\n", "temperature_c,ph,residual,ct,credit\n5,7,1,9,1")
