@@ -1,4 +1,5 @@
 // These tests run the real main on a simulated machine.
+import sim
 import server/scenarios { CommandResult, run_command, start_command, write_file }
 
 const plant_json: Str = embed "../example/plant.json"
@@ -1112,6 +1113,36 @@ test "a low reading counts though its sensor's name has a no-break space after i
 
         """,
     }
+  })
+}
+
+// Runs the command, and makes the change just before its nth file operation, if it has that many.
+fn run_during(arguments: Str, operation: Int, change: concurrent fn()) -> CommandResult {
+  sim.pause_at_file_operation(operation, 1m, () => run_command(arguments), _ => change()).0
+}
+
+const changed_warning =
+  "contact-credit: live.csv: it changed while it was being read, so the report may be wrong\n"
+
+test "a log that's overwritten while it's read isn't called met without a warning" with scenarios {
+  low = "2027-01-04 09:00,CL-1,0\n"
+  repeats = "2027-01-04 00:00,CL-1,2\n".repeat(400)
+  with_operation(["2027-01-04 00:00,FT-1,800"], required: "2", scene: () => {
+    var met_count = 0
+    for operation in 1..=40 {
+      write_file("live.csv", "time,sensor,value\n{repeats}{low}")
+      printed = run_during("{settings} --summary log.csv live.csv", operation, () => {
+        write_file("live.csv", "time,sensor,value\n{low}{repeats}")
+      })
+
+      // Each version gives a short day.
+      if printed.exit_code != 1 {
+        expect printed.exit_code == 0 and printed.stderr == changed_warning
+        met_count += 1
+      }
+    }
+
+    expect met_count > 0
   })
 }
 
