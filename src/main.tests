@@ -1,6 +1,6 @@
 // These tests run the real main on a simulated machine.
 import sim
-import server/scenarios { CommandResult, run_command, start_command, write_file }
+import server/scenarios { CommandResult, main_host, run_command, start_command, write_file }
 
 const plant_json: Str = embed "../example/plant.json"
 const table_csv: Str = embed "../example/table.csv"
@@ -1143,6 +1143,73 @@ test "a log that's overwritten while it's read isn't called met without a warnin
     }
 
     expect met_count > 0
+  })
+}
+
+// A file that's put straight on the disk always has the same modification time.
+fn put_live(text: Str, keeps_time: Bool) {
+  if keeps_time {
+    main_host().edit_disk(disk => { disk.files["live.csv"] = copy text.bytes })
+  } else {
+    write_file("live.csv", text)
+  }
+}
+
+type Timing = before_reading | while_reading | after_reading
+
+test "a change to a log or the shutdowns gets a warning, unless it's before or after the reading"
+    with scenarios {
+  (option, header, repeated, last, other) = each(
+    (
+      "",
+      "time,sensor,value\n",
+      "2027-01-04 00:00,CL-1,2\n",
+      "2027-01-04 09:00,CL-1,0\n",
+      "2027-01-04 08:00,CL-1,1\n",
+    ),
+    (
+      "--shutdowns",
+      "from,until\n",
+      "2027-01-01 00:00,2027-01-01 01:00\n",
+      "2027-01-04 10:00,2027-01-04 11:00\n",
+      "2027-01-04 12:00,2027-01-04 14:00\n",
+    ),
+  )
+  start = "{header}{repeated.repeat(200)}"  // It takes more than one read.
+  original = start + last
+  (changed, keeps_time) = each(
+    (start + other, false),
+    (start + last.replace(":", "?"), false),  // which is refused
+    (original + other, false),
+    (original + other, true),
+    (Text(header), false),
+  )
+  arguments = "{settings} --summary log.csv {option} live.csv"
+  readings = ["2027-01-04 00:00,FT-1,800", "2027-01-04 00:00,CL-1,2", "2027-01-04 10:00,FT-1,0"]
+  with_operation(readings, required: "2", scene: () => {
+    put_live(original, keeps_time)
+    of_original = run_command(arguments)
+    put_live(changed, keeps_time)
+    of_changed = run_command(arguments)
+
+    var timings = List<Timing>()
+    for operation in 1..=30 {
+      put_live(original, keeps_time)
+      printed = run_during(arguments, operation, () => put_live(changed, keeps_time))
+      if printed.stderr.strip_prefix(changed_warning) is some(rest) {
+        // Only the warning is added. A file that ends early is refused.
+        unwarned = CommandResult { ..printed, stderr: rest }
+        expect [of_original, of_changed].has(unwarned)
+          or (changed.size < original.size and unwarned == refusal("live.csv: it's busy"))
+        timings.push(:while_reading)
+      } else {
+        expect [of_original, of_changed].has(printed)
+        timings.push(if printed == of_changed { :before_reading } else { :after_reading })
+      }
+    }
+
+    timings.dedup()
+    expect timings == Timing.all
   })
 }
 
