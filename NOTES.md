@@ -64,6 +64,8 @@ None.
 - A line of a log that's malformed, or whose time can't be read, was skipped by a clock change or is
   outside the years 1 to 9998, stops the run before anything is reported.
 - So does an offset outside -12:00 to +14:00, as in the span `20:00-21:00`.
+- A file that's refused still gets its warning if it changed while it was read, or if it's a table
+  whose last line has no line break, since that may be why.
 - A bad row of shutdowns stops the run too, even if it's outside the reported days. A file with just
   its header lists no time.
 - A time is cut down to a whole microsecond, in a log and in the shutdowns.

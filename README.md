@@ -117,6 +117,15 @@ dropped. Inside a name they stay, and have to match exactly.
 with a warning on standard error. Check that line: a flow of 2400 that was cut short reads as 24, or
 a table's CT of 65 as 6, and earns too much. A file that lost whole lines gets no warning.
 
+**If a log or the shutdowns file changes while it's being read,** there's a warning on standard error,
+even if it only grew. The report and the exit code are for what was read, which may be partly from
+each version, so run it again once the file is finished. One that ends early is refused.
+
+That check only compares the file's size and modification time before and after it's read. So it
+misses a change that keeps both, as when the time is put back or the disk's clock hasn't ticked, and
+a writer that's paused halfway for the whole read. A pipe isn't checked. A file that's renamed over
+or deleted is read as it was when it was opened, with no warning.
+
 ## How the credit is worked out
 1. Each reading holds from its own time until that sensor's next one, or until it goes stale. So
    include the readings from just before the first day, or that day starts with a gap.
@@ -233,6 +242,8 @@ Only tested:
   and a huge one as out of range
 - that a good file is accepted and a bad one refused, such as a log with a date alone, and the
   warning about a table, log or list of shutdowns that's cut short
+- dropping the spaces around a cell, and refusing a name that's blank or has spaces around it
+- the warning about a log or list of shutdowns that changes while it's read
 - giving each basin its own sensors' readings and age limits, including its backup's
 - finding the first and last reading, applying `--from` and `--to`, and that the command reports
   and counts each day between them, with your shutdowns and your requirement

@@ -61,9 +61,19 @@ fn warn_if_cut_short(file: cli.File, lines: [u8]) {
   }
 }
 
+// A file that's overwritten while it's read can be taken partly from each version. This asks the
+// open file and not its path, since one that's renamed over or deleted is still read as it was.
+fn warn_if_changed(file: cli.File, opened: io.File, before: io.Stat) {
+  if before.kind is not :file { return }  // A pipe's time changes whenever it's written to.
+  after = opened.stat()
+  if after.size != before.size or after.modified != before.modified {
+    warn("{file.text()}: it changed while it was being read, so the report may be wrong")
+  }
+}
+
 // Passes on each line with its ending, which `io.Reader.each_line` would drop.
-fn each_line<E>(path: Path, handle: fn([u8]) fails E) {
-  var source = io.reader(path), lines = streams.LineReader.new(system.no_limit)
+fn each_line<E>(opened: io.File, handle: fn([u8]) fails E) {
+  var source = opened.reader(), lines = streams.LineReader.new(system.no_limit)
   while lines.next(() => source.next()) catch streams.LineTooLong(_) { panic("there's no limit") } {
     handle(lines.line_with_ending())
   }
@@ -71,11 +81,17 @@ fn each_line<E>(path: Path, handle: fn([u8]) fails E) {
 
 fn each_row(file: cli.File, take rows: Rows, handle: fn(Rows) fails BadInput) {
   reading(file, path => {
-    each_line(path, line => {
+    opened = io.open(path)
+    before = opened.stat()
+    each_line(opened, line => {
       if rows.add_line(line) { handle(rows) }
       warn_if_cut_short(file, line)
-    })
+    }) catch e {
+      warn_if_changed(file, opened, before)  // The change may be why it's refused.
+      fail e
+    }
 
+    warn_if_changed(file, opened, before)
     rows.finish()
   })
 }

@@ -1,5 +1,5 @@
 #!/bin/sh
-# Runs the built program, $PROGRAM, on the example, on a missing file and on a full disk.
+# Runs the built program, $PROGRAM, on the example, a missing file, a full disk and a named pipe.
 set -eu
 
 cp "$(dirname "$0")"/../example/* .
@@ -20,3 +20,11 @@ if [ -e /dev/full ]; then
   [ "$code" = 3 ]
   grep -qF 'the report is incomplete' err
 fi
+
+# A named pipe's modification time changes while it's read, which is no reason for a warning.
+mkfifo pipe
+timeout 60 sh -c '{ head -n 5 analyzers.csv; sleep 1; tail -n +6 analyzers.csv; } > pipe' &
+"$PROGRAM" --plant plant.json --table table.csv hydraulics.csv pipe > out 2> err
+wait
+diff report.txt out
+[ ! -s err ]
