@@ -88,7 +88,11 @@ A date alone is refused, since it doesn't say when the reading was taken, so wri
 `00:00`. Flow is in m³/h, level in m above the floor, temperature in °C and residual in mg/L.
 
 **Don't log a span of hours as a time.** `2027-01-04 08:00-09:00` is read as 08:00 at the offset
--09:00, which is 11:00 in Chicago, and there's no warning.
+-09:00, which is 11:00 in Chicago, and there's no warning. **Nor write `03-00` for 03:00,** which is
+read as 03:00 UTC.
+
+**An error code within range counts as a reading.** A residual of 99.9 earns credit like any other,
+so have your logger write such a code as `Bad`.
 
 When the clocks go back, a local time in the hour that comes twice is a gap, whatever the order of
 the lines. Log with offsets, or in UTC with a `Z`, to avoid losing that day.
@@ -107,7 +111,8 @@ in a log, except that a local time in the hour that comes twice is refused, so g
 **You can list generous hours.** The plant is *off* only while a row covers the moment and every
 basin's flow reading is fresh, valid, and either 0 or below that basin's least flow. Every other
 moment counts as usual, listed or not. So keep logging the flow while the plant is stopped: once that
-reading goes stale, the plant is no longer off.
+reading goes stale, the plant is no longer off. **A meter that idles just below 0 is invalid,** so the
+plant isn't off then either.
 
 **Any Unicode white space counts as a space,** including a no-break one. A basin's or sensor's name
 in the plant is refused if it's blank or has spaces around it. Around a cell in a CSV row, they're
@@ -172,6 +177,9 @@ required 1.5: 1 met, 2 short, 1 off; short for 8:30:00 in all, 4:30:00 at longes
 
 The last line counts days. Its longest stretch runs on across midnight, within the reported days,
 until the plant meets the requirement or is off. All lengths are elapsed time.
+
+**With long age limits, a day can be met before its logs end,** since the latest readings count until
+they go stale. Check that your logs cover the whole day.
 
 In the full report, a day with off or short time ends with each unbroken stretch, cut at midnight,
 and each short one's lowest total:
