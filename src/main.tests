@@ -22,6 +22,74 @@ fn with_example(scene: fn()) {
   )
 }
 
+// At 800 m³/h and a level of 4 m, its contact time is 30 minutes. `residual` and `backup` are the
+// names of its analyzers.
+fn basin_json(
+  name: Str,
+  least_flow: Str? = none,
+  residual: Str = "CL-1",
+  backup: Str? = none,
+) -> Text {
+  least_flow_field = least_flow.map(flow => "\"least_flow_m3h\": {flow},") else ""
+  backup_field = backup.map(analyzer => "\"backup_residual\": \"{analyzer}\",") else ""
+  """
+    \{
+      "name": "{name}", {least_flow_field} {backup_field}
+      "length_m": 20, "width_m": 10, "depth_m": 5, "baffling_factor": 0.5,
+      "sensors": \{
+        "flow": "FT-1", "level": "LT-1", "temperature": "TT-1", "ph": "PH-1", "residual": "{residual}"
+      }
+    }
+    """
+}
+
+// Runs the scene on a small plant, which has these files:
+// - plant.json, in which a reading lasts ten days by default
+// - table.csv, in which a CT of 15 earns 0.5, and each 30 earns 1, up to 3
+// - log.csv, with the level, temperature and pH at midnight on `start`, and then `readings`
+// - stops.csv, with `stops` as its rows
+fn with_plant(
+  readings: [Str],
+  stops: [Str] = [],
+  basins: [Text] = [basin_json("tank", least_flow: "20")],
+  start: Str = "2027-01-04",
+  required: Str? = none,
+  flow_stale_after: Int = 864000,
+  residual_stale_after: Int = 864000,
+  scene: fn(),
+) {
+  required_field = required.map(credit => "\"required_credit\": {credit},") else ""
+  plant_text = """
+    \{
+      "time_zone": "America/Chicago", {required_field}
+      "stale_after_seconds": \{
+        "flow": {flow_stale_after}, "residual": {residual_stale_after},
+        "level": 864000, "temperature": 864000, "ph": 864000
+      },
+      "basins": [{basins.join(",")}]
+    }
+    """
+  log = """
+    time,sensor,value
+    {start} 00:00,LT-1,4
+    {start} 00:00,TT-1,10
+    {start} 00:00,PH-1,7
+    {readings.join("\n")}
+
+    """
+  scenarios.run(
+    main,
+    autostart: false,
+    files: [
+      ("plant.json", plant_text),
+      ("table.csv", "temperature_c,ph,ct,credit\n10,7,15,0.5\n10,7,30,1\n10,7,60,2\n10,7,90,3\n"),
+      ("log.csv", log),
+      ("stops.csv", "from,until\n{stops.join("\n")}\n"),
+    ],
+    scene,
+  )
+}
+
 const settings = "--plant plant.json --table table.csv"
 const example_logs = "hydraulics.csv analyzers.csv"
 
@@ -149,7 +217,7 @@ test "a log whose last line has no line break is pointed out" with scenarios {
 test "a table whose last line has no line break is pointed out, and used as it stands"
     with scenarios {
   readings = ["2027-01-04 00:00,FT-1,800", "2027-01-04 00:00,CL-1,2"]
-  with_operation(readings, required: "3", scene: () => {
+  with_plant(readings, required: "3", scene: () => {
     // The basin's CT is 60, so a CT of 65 here would have made the day short.
     write_file("table.csv", "temperature_c,ph,credit,ct\n10,7,3,6")
     expect run_command("{settings} --summary log.csv") == CommandResult {
@@ -249,53 +317,6 @@ test "a dead flow meter that doesn't quite read 0 earns nothing" with scenarios 
   })
 }
 
-// At 800 m³/h and a level of 4 m, its contact time is 30 minutes.
-fn basin_json(name: Str, least_flow: Str = "", residual: Str = "CL-1", backup: Str = "") -> Text {
-  field = if least_flow.is_empty() { "" } else { "\"least_flow_m3h\": {least_flow}," }
-  backup_field = if backup.is_empty() { "" } else { "\"backup_residual\": {backup}," }
-  """
-    \{
-      "name": "{name}", {field} {backup_field}
-      "length_m": 20, "width_m": 10, "depth_m": 5, "baffling_factor": 0.5,
-      "sensors": \{
-        "flow": "FT-1", "level": "LT-1", "temperature": "TT-1", "ph": "PH-1", "residual": "{residual}"
-      }
-    }
-    """
-}
-
-// Each 30 of CT earns 1, up to 3. log.csv starts with the level, temperature and pH at midnight on
-// 2027-01-04, and a reading lasts two days.
-fn with_plant(basins: [Text], readings: [Str], scene: fn()) {
-  plant_text = """
-    \{
-      "time_zone": "America/Chicago",
-      "stale_after_seconds": \{
-        "flow": 172800, "level": 172800, "temperature": 172800, "ph": 172800, "residual": 172800
-      },
-      "basins": [{basins.join(",")}]
-    }
-    """
-  log = """
-    time,sensor,value
-    2027-01-04 00:00,LT-1,4
-    2027-01-04 00:00,TT-1,10
-    2027-01-04 00:00,PH-1,7
-    {readings.join("\n")}
-
-    """
-  scenarios.run(
-    main,
-    autostart: false,
-    files: [
-      ("plant.json", plant_text),
-      ("table.csv", "temperature_c,ph,ct,credit\n10,7,30,1\n10,7,60,2\n10,7,90,3\n"),
-      ("log.csv", log),
-    ],
-    scene,
-  )
-}
-
 test "a flow below the least is shown as it was logged, in one gap with a flow of 0"
     with scenarios {
   readings = [
@@ -305,7 +326,7 @@ test "a flow below the least is shown as it was logged, in one gap with a flow o
     "2027-01-04 10:30,FT-1,0",
     "2027-01-04 11:00,FT-1,800",
   ]
-  with_plant([basin_json("tank", least_flow: "50")], readings, () => {
+  with_plant(readings, basins: [basin_json("tank", least_flow: "50")], scene: () => {
     expect run_command("{settings} log.csv") == CommandResult {
       stdout: """
         2027-01-04  credit 0, worst at 10:00:00 CST, 1 gap
@@ -328,7 +349,7 @@ test "a flow at the least earns, and one below it by however little doesn't" wit
     "2027-01-04 00:00,CL-1,0.2",
     "2027-01-05 06:00,FT-1,49.9999999",
   ]
-  with_plant([basin_json("tank", least_flow: "50")], readings, () => {
+  with_plant(readings, basins: [basin_json("tank", least_flow: "50")], scene: () => {
     expect summary("log.csv") == """
       2027-01-04  credit 3, worst at 00:00:00 CST, no gaps
       2027-01-05  credit 0, worst at 06:00:00 CST, 1 gap
@@ -340,7 +361,7 @@ test "a flow at the least earns, and one below it by however little doesn't" wit
 test "a least flow belongs to its own basin, even where the meter is shared" with scenarios {
   basins = [basin_json("tank", least_flow: "50"), basin_json("clearwell", residual: "CL-2")]
   readings = ["2027-01-04 00:00,FT-1,40", "2027-01-04 00:00,CL-1,1.2", "2027-01-04 00:00,CL-2,0.1"]
-  with_plant(basins, readings, () => {
+  with_plant(readings, basins: basins, scene: () => {
     expect run_command("{settings} log.csv") == CommandResult {
       stdout: """
         2027-01-04  credit 2, worst at 00:00:00 CST, 1 gap
@@ -359,7 +380,7 @@ test "a least flow belongs to its own basin, even where the meter is shared" wit
 }
 
 test "a least flow that's out of range is refused" with scenarios {
-  with_plant([basin_json("tank", least_flow: "-1")], [], () => {
+  with_plant([], basins: [basin_json("tank", least_flow: "-1")], scene: () => {
     expect run_command("{settings} log.csv")
       == refusal(`plant.json: "basins[0].least_flow_m3h": must be 0 to 1000000000`)
   })
@@ -374,7 +395,7 @@ test "a sample that's logged with its date alone is refused" with scenarios {
     ),
     ("", "20270104,CL-1,1.2\n", `2: time "20270104"`),
   )
-  with_plant([basin_json("tank")], ["2027-01-04 00:00,FT-1,800"], () => {
+  with_plant(["2027-01-04 00:00,FT-1,800"], basins: [basin_json("tank")], scene: () => {
     write_file("lab.csv", "time,sensor,value\n{samples}")
     expect run_command("{settings} --summary {options} log.csv lab.csv")
       == refusal("lab.csv: line {line} is a date alone, and the time of day is needed")
@@ -383,7 +404,7 @@ test "a sample that's logged with its date alone is refused" with scenarios {
 
 test "a written midnight is fine, as is a date alone for an ignored sensor or an option"
     with scenarios {
-  with_plant([basin_json("tank")], ["2027-01-04 00:00,FT-1,800"], () => {
+  with_plant(["2027-01-04 00:00,FT-1,800"], basins: [basin_json("tank")], scene: () => {
     write_file(
       "lab.csv",
       "time,sensor,value\n2027-01-04 00:00,CL-1,1.2\n2027-01-04,TURBIDITY,0.1\n",
@@ -396,56 +417,11 @@ test "a written midnight is fine, as is a date alone for an ignored sensor or an
 test "a basin that's copied with its residual sensor is refused" with scenarios {
   basins = [basin_json("tank"), basin_json("clearwell").replace("LT-1", "LT-2")]
   readings = ["2027-01-04 00:00,LT-2,4", "2027-01-04 00:00,FT-1,800", "2027-01-04 00:00,CL-1,1.2"]
-  with_plant(basins, readings, () => {
+  with_plant(readings, basins: basins, scene: () => {
     expect run_command("{settings} --summary log.csv") == refusal(
       `plant.json: sensor "CL-1" can't measure the residual of both "tank" and "clearwell"`
     )
   })
-}
-
-// A plant for the tests of shutdowns and the required credit. A CT of 15 earns 0.5, and each 30
-// earns 1, up to 3. log.csv starts with the level, temperature and pH at midnight on `start`, and a
-// reading lasts ten days by default.
-fn with_operation(
-  readings: [Str],
-  stops: [Str] = [],
-  basins: [Text] = [basin_json("tank", least_flow: "20")],
-  start: Str = "2027-01-04",
-  required: Str = "",
-  flow_stale_after: Int = 864000,
-  residual_stale_after: Int = 864000,
-  scene: fn(),
-) {
-  field = if required.is_empty() { "" } else { "\"required_credit\": {required}," }
-  plant_text = """
-    \{
-      "time_zone": "America/Chicago", {field}
-      "stale_after_seconds": \{
-        "flow": {flow_stale_after}, "residual": {residual_stale_after},
-        "level": 864000, "temperature": 864000, "ph": 864000
-      },
-      "basins": [{basins.join(",")}]
-    }
-    """
-  log = """
-    time,sensor,value
-    {start} 00:00,LT-1,4
-    {start} 00:00,TT-1,10
-    {start} 00:00,PH-1,7
-    {readings.join("\n")}
-
-    """
-  scenarios.run(
-    main,
-    autostart: false,
-    files: [
-      ("plant.json", plant_text),
-      ("table.csv", "temperature_c,ph,ct,credit\n10,7,15,0.5\n10,7,30,1\n10,7,60,2\n10,7,90,3\n"),
-      ("log.csv", log),
-      ("stops.csv", "from,until\n{stops.join("\n")}\n"),
-    ],
-    scene,
-  )
 }
 
 const with_stops = "--shutdowns stops.csv log.csv"
@@ -463,7 +439,7 @@ test "generous hours, in any order, leave out just the time with no flow" with s
     "2027-01-03 21:30,2027-01-04 03:00",
     "2027-01-04 02:00,2027-01-04 06:30",
   ]
-  with_operation(readings, stops, scene: () => {
+  with_plant(readings, stops, scene: () => {
     expect run_command("{settings} {with_stops}") == CommandResult {
       stdout: """
         2027-01-04  credit 1, worst at 12:00:00 CST, no gaps, off for 8:00:00
@@ -485,16 +461,11 @@ test "generous hours, in any order, leave out just the time with no flow" with s
 
 test "a shutdown that ends in the hour that comes twice is refused" with scenarios {
   readings = ["2026-11-01 00:00,FT-1,0", "2026-11-01 00:00,CL-1,1.2"]
-  with_operation(
-    readings,
-    ["2026-10-31 22:00,2026-11-01 01:30"],
-    start: "2026-11-01",
-    scene: () => {
-      expect run_command("{settings} {with_stops}") == refusal(
-        `stops.csv: line 2: until "2026-11-01 01:30" comes twice when the clocks go back, so it needs an offset`
-      )
-    },
-  )
+  with_plant(readings, ["2026-10-31 22:00,2026-11-01 01:30"], start: "2026-11-01", scene: () => {
+    expect run_command("{settings} {with_stops}") == refusal(
+      `stops.csv: line 2: until "2026-11-01 01:30" comes twice when the clocks go back, so it needs an offset`
+    )
+  })
 }
 
 test "the list of shutdowns follows a log's rules for its lines" with scenarios {
@@ -537,7 +508,7 @@ test "a day is short just while its basins' total is below the requirement" with
     "2027-01-04 23:59:59,CL-1,0.99",
     "2027-01-04 23:59:59,CL-2,1",
   ]
-  with_operation(readings, basins: basins, required: "2", scene: () => {
+  with_plant(readings, basins: basins, required: "2", scene: () => {
     expect run_command("{settings} log.csv") == CommandResult {
       exit_code: 1,
       stdout: """
@@ -579,7 +550,7 @@ test "the longest short stretch runs on across midnight, until the plant is off"
     "2027-01-05 20:00,2027-01-07 06:00",
     "2027-01-20 00:00,2027-01-21 00:00",
   ]
-  with_operation(readings, stops, required: "1.5", scene: () => {
+  with_plant(readings, stops, required: "1.5", scene: () => {
     expect run_command("{settings} --summary {with_stops}") == CommandResult {
       exit_code: 1,
       stdout: """
@@ -604,7 +575,7 @@ test "the plant isn't off outside the listed time, or while its meter is stale" 
     "2027-01-04 20:10,FT-1,800",
   ]
   stops = ["2027-01-04 10:00,2027-01-04 20:00"]
-  with_operation(readings, stops, required: "1", flow_stale_after: 28800, scene: () => {
+  with_plant(readings, stops, required: "1", flow_stale_after: 28800, scene: () => {
     expect run_command("{settings} {with_stops}") == CommandResult {
       exit_code: 1,
       stdout: """
@@ -646,7 +617,7 @@ test "the plant isn't off once any basin has its least flow" with scenarios {
     "2027-01-04 05:15,CL-2,1.2",
   ]
   stops = ["2027-01-04 00:00,2027-01-04 06:00"]
-  with_operation(readings, stops, basins, required: "2", scene: () => {
+  with_plant(readings, stops, basins, required: "2", scene: () => {
     expect run_command("{settings} --summary {with_stops}") == CommandResult {
       exit_code: 1,
       stdout: """
@@ -666,7 +637,7 @@ test "a 25-hour day that's wholly off still lists a sensor's gap" with scenarios
     "2026-11-01 09:00,CL-1,1.2",
   ]
   stops = ["2026-11-01T05:00:00Z,2026-11-01 01:30-06:00", "2026-11-01 01:30-06:00,2026-11-02 00:00"]
-  with_operation(readings, stops, start: "2026-11-01", required: "1", scene: () => {
+  with_plant(readings, stops, start: "2026-11-01", required: "1", scene: () => {
     expect run_command("{settings} {with_stops}") == CommandResult {
       stdout: """
         2026-11-01  off all day, 1 gap
@@ -696,7 +667,7 @@ test "only the reported days count toward the last line and the exit code" with 
     ("--from 2027-01-07", 1, "0 met, 1 short, 0 off; short for 2:00:00 in all, 2:00:00 at longest"),
     ("--to 2027-01-04", 0, "1 met, 0 short, 0 off"),
   )
-  with_operation(readings, required: "2", scene: () => {
+  with_plant(readings, required: "2", scene: () => {
     printed = run_command("{settings} {days} log.csv")
     expect printed.exit_code == exit_code and printed.stdout.ends_with("\nrequired 2: {counts}\n")
   })
@@ -704,13 +675,13 @@ test "only the reported days count toward the last line and the exit code" with 
 
 test "a required credit of 0 is refused" with scenarios {
   readings = ["2027-01-04 00:00,FT-1,800", "2027-01-04 00:00,CL-1,1.2"]
-  with_operation(readings, required: "0", scene: () => {
+  with_plant(readings, required: "0", scene: () => {
     expect run_command("{settings} log.csv")
       == refusal(`plant.json: "required_credit": must be more than 0 and at most 1000`)
   })
 }
 
-const backed_up_tank = basin_json("tank", backup: `"CL-1B"`)
+const backed_up_tank = basin_json("tank", backup: "CL-1B")
 
 test "a day is met on the backup's reading, which is marked" with scenarios {
   readings = [
@@ -720,7 +691,7 @@ test "a day is met on the backup's reading, which is marked" with scenarios {
     "2027-01-04 10:00,CL-1,",
     "2027-01-04 10:30,CL-1,2",
   ]
-  with_operation(readings, basins: [backed_up_tank], required: "1", scene: () => {
+  with_plant(readings, basins: [backed_up_tank], required: "1", scene: () => {
     expect run_command("{settings} log.csv") == CommandResult {
       stdout: """
         2027-01-04  credit 1, worst at 10:00:00 CST, no gaps, met
@@ -748,10 +719,10 @@ test "each basin's own backup is rounded and judged as usual" with scenarios {
     "2027-01-04 11:00,CL-2,2",
   ]
   basins = [
-    basin_json("tank", backup: `"CL-1B"`),
-    basin_json("clearwell", residual: "CL-2", backup: `"CL-2B"`),
+    basin_json("tank", backup: "CL-1B"),
+    basin_json("clearwell", residual: "CL-2", backup: "CL-2B"),
   ]
-  with_operation(readings, basins: basins, required: "3", scene: () => {
+  with_plant(readings, basins: basins, required: "3", scene: () => {
     expect run_command("{settings} log.csv") == CommandResult {
       exit_code: 1,
       stdout: """
@@ -786,10 +757,10 @@ test "each basin has a gap with its own analyzer's cause, though both backups ar
     "2027-01-04 11:00,CL-2,2",
   ]
   basins = [
-    basin_json("tank", backup: `"CL-1B"`),
-    basin_json("clearwell", residual: "CL-2", backup: `"CL-2B"`),
+    basin_json("tank", backup: "CL-1B"),
+    basin_json("clearwell", residual: "CL-2", backup: "CL-2B"),
   ]
-  with_operation(readings, basins: basins, required: "3", scene: () => {
+  with_plant(readings, basins: basins, required: "3", scene: () => {
     expect run_command("{settings} log.csv") == CommandResult {
       exit_code: 1,
       stdout: """
@@ -820,7 +791,7 @@ test "a backup's reading is marked during another sensor's gap too" with scenari
     "2027-01-04 06:00,PH-1,Bad",
     "2027-01-04 07:00,PH-1,7",
   ]
-  with_operation(readings, basins: [backed_up_tank], scene: () => {
+  with_plant(readings, basins: [backed_up_tank], scene: () => {
     expect run_command("{settings} log.csv") == CommandResult {
       stdout: """
         2027-01-04  credit 0, worst at 06:00:00 CST, 1 gap
@@ -846,7 +817,7 @@ test "a backup changes nothing while the usual analyzer is good" with scenarios 
     "2027-01-04 12:00,CL-1B,3",
     "2027-01-04 14:00,CL-1,1.2",
   ]
-  with_operation(readings, basins: [backed_up_tank], scene: () => {
+  with_plant(readings, basins: [backed_up_tank], scene: () => {
     expect run_command("{settings} log.csv") == CommandResult {
       stdout: """
         2027-01-04  credit 1, worst at 14:00:00 CST, no gaps
@@ -870,7 +841,7 @@ test "there's one gap, with the usual analyzer's cause, while the backup is at f
     "2027-01-04 12:00,CL-1B,1.5",
     "2027-01-04 16:00,CL-1,2",
   ]
-  with_operation(
+  with_plant(
     readings,
     basins: [backed_up_tank],
     required: "1",
@@ -906,7 +877,7 @@ test "a backup doesn't hide a residual that's too low to measure" with scenarios
     "2027-01-04 08:00,CL-1,<0.05",
     "2027-01-04 12:00,CL-1,2",
   ]
-  with_operation(readings, basins: [backed_up_tank], required: "2", scene: () => {
+  with_plant(readings, basins: [backed_up_tank], required: "2", scene: () => {
     expect run_command("{settings} log.csv") == CommandResult {
       exit_code: 1,
       stdout: """
@@ -941,7 +912,7 @@ test "a backup covers an impossible number only once that's stale, and doesn't c
     "2027-01-04 18:00,CL-1,0.2",
     "2027-01-04 19:00,CL-1,2",
   ]
-  with_operation(
+  with_plant(
     readings,
     basins: [backed_up_tank],
     required: "1",
@@ -979,32 +950,26 @@ test "a backup doesn't hide a low reading in the hour that comes twice" with sce
     "2026-11-01 01:30,CL-1,0.1",
     "2026-11-01 03:00,CL-1,2",
   ]
-  with_operation(
-    readings,
-    basins: [backed_up_tank],
-    start: "2026-11-01",
-    required: "2",
-    scene: () => {
-      expect run_command("{settings} log.csv") == CommandResult {
-        exit_code: 1,
-        stdout: """
-          2026-11-01  credit 0, worst at 01:30:00 CDT, 1 gap, short for 2:30:00
+  with_plant(readings, basins: [backed_up_tank], start: "2026-11-01", required: "2", scene: () => {
+    expect run_command("{settings} log.csv") == CommandResult {
+      exit_code: 1,
+      stdout: """
+        2026-11-01  credit 0, worst at 01:30:00 CDT, 1 gap, short for 2:30:00
 
-            basin  flow m³/h  level m  °C  pH  residual mg/L  contact min  CT  credit
-            tank         800        4  10   7      ambiguous        30.00   -       0
+          basin  flow m³/h  level m  °C  pH  residual mg/L  contact min  CT  credit
+          tank         800        4  10   7      ambiguous        30.00   -       0
 
-            gap in  from          until          length  cause
-            tank    01:30:00 CDT  03:00:00 CST  2:30:00  residual ambiguous
+          gap in  from          until          length  cause
+          tank    01:30:00 CDT  03:00:00 CST  2:30:00  residual ambiguous
 
-            plant  from          until          length  lowest
-            short  01:30:00 CDT  03:00:00 CST  2:30:00       0
+          plant  from          until          length  lowest
+          short  01:30:00 CDT  03:00:00 CST  2:30:00       0
 
-          required 2: 0 met, 1 short, 0 off; short for 2:30:00 in all, 2:30:00 at longest
+        required 2: 0 met, 1 short, 0 off; short for 2:30:00 in all, 2:30:00 at longest
 
-          """,
-      }
-    },
-  )
+        """,
+    }
+  })
 }
 
 test "an analyzer that logs Bad hands over to its backup only when it logs a blank" with scenarios {
@@ -1016,7 +981,7 @@ test "an analyzer that logs Bad hands over to its backup only when it logs a bla
     "2027-01-04 10:05,CL-1,",
     "2027-01-04 10:30,CL-1,2",
   ]
-  with_operation(readings, basins: [backed_up_tank], required: "2", scene: () => {
+  with_plant(readings, basins: [backed_up_tank], required: "2", scene: () => {
     expect run_command("{settings} --summary log.csv") == CommandResult {
       exit_code: 1,
       stdout: """
@@ -1036,7 +1001,7 @@ test "a backup's reading counts in finding the last day, and it isn't listed as 
     "2027-01-04 23:00,CL-1,Bad",
     "2027-01-05 00:00,CL-1B,1.2",
   ]
-  with_operation(readings, basins: [backed_up_tank], scene: () => {
+  with_plant(readings, basins: [backed_up_tank], scene: () => {
     expect run_command("{settings} --summary log.csv") == CommandResult {
       stdout: """
         2027-01-04  credit 0, worst at 23:00:00 CST, 1 gap
@@ -1054,7 +1019,7 @@ test "a backup's first reading ends a gap that began with a blank" with scenario
     "2027-01-04 23:00,CL-1,",
     "2027-01-05 00:00,CL-1B,1.2",
   ]
-  with_operation(readings, basins: [backed_up_tank], scene: () => {
+  with_plant(readings, basins: [backed_up_tank], scene: () => {
     expect summary("log.csv") == """
       2027-01-04  credit 0, worst at 23:00:00 CST, 1 gap
       2027-01-05  credit 1, worst at 00:00:00 CST, no gaps
@@ -1064,20 +1029,23 @@ test "a backup's first reading ends a gap that began with a blank" with scenario
 }
 
 test "a backup that's null, or is the pH sensor, is refused" with scenarios {
-  (backup, message) = each(
-    ("null", `basin "tank" needs a sensor's name for backup_residual, and not null`),
-    (`"PH-1"`, `sensor "PH-1" can't measure both pH and residual`),
+  (basin, message) = each(
+    (
+      backed_up_tank.replace(`"CL-1B"`, "null"),
+      `basin "tank" needs a sensor's name for backup_residual, and not null`,
+    ),
+    (basin_json("tank", backup: "PH-1"), `sensor "PH-1" can't measure both pH and residual`),
   )
   readings = ["2027-01-04 00:00,FT-1,800", "2027-01-04 00:00,CL-1,2"]
-  with_operation(readings, basins: [basin_json("tank", backup: backup)], scene: () => {
+  with_plant(readings, basins: [basin], scene: () => {
     expect run_command("{settings} log.csv") == refusal("plant.json: {message}")
   })
 }
 
 test "one spare can't earn credit for two basins" with scenarios {
-  basins = [backed_up_tank, basin_json("clearwell", residual: "CL-2", backup: `"CL-1B"`)]
+  basins = [backed_up_tank, basin_json("clearwell", residual: "CL-2", backup: "CL-1B")]
   readings = ["2027-01-04 00:00,FT-1,800", "2027-01-04 00:00,CL-1B,2"]
-  with_operation(readings, basins: basins, scene: () => {
+  with_plant(readings, basins: basins, scene: () => {
     expect run_command("{settings} log.csv") == refusal(
       `plant.json: sensor "CL-1B" can't measure the residual of both "tank" and "clearwell"`
     )
@@ -1087,11 +1055,11 @@ test "one spare can't earn credit for two basins" with scenarios {
 test "an analyzer's name with a no-break space is refused, as is a backup's that's a wide space"
     with scenarios {
   (basin, field) = each(
-    (basin_json("tank", residual: `CL-1\u00a0`, backup: `"CL-1B"`), "sensors.residual"),
-    (basin_json("tank", backup: `"\u3000"`), "backup_residual"),
+    (basin_json("tank", residual: `CL-1\u00a0`, backup: "CL-1B"), "sensors.residual"),
+    (basin_json("tank", backup: `\u3000`), "backup_residual"),
   )
   readings = ["2027-01-04 00:00,FT-1,800", "2027-01-04 00:00,CL-1,0.1", "2027-01-04 00:00,CL-1B,2"]
-  with_operation(readings, basins: [basin], required: "2", scene: () => {
+  with_plant(readings, basins: [basin], required: "2", scene: () => {
     expect run_command("{settings} log.csv")
       == refusal("plant.json: \"basins[0].{field}\": can't be blank or have spaces around it")
   })
@@ -1104,7 +1072,7 @@ test "a low reading counts though its sensor's name has a no-break space after i
     "2027-01-04 08:00,CL-1\u{a0},0.1",
     "2027-01-04 12:00,\u{3000}CL-1,2\u{a0}",
   ]
-  with_operation(readings, required: "2", scene: () => {
+  with_plant(readings, required: "2", scene: () => {
     expect run_command("{settings} --summary log.csv") == CommandResult {
       exit_code: 1,
       stdout: """
@@ -1127,7 +1095,7 @@ const changed_warning =
 test "a log that's overwritten while it's read isn't called met without a warning" with scenarios {
   low = "2027-01-04 09:00,CL-1,0\n"
   repeats = "2027-01-04 00:00,CL-1,2\n".repeat(400)
-  with_operation(["2027-01-04 00:00,FT-1,800"], required: "2", scene: () => {
+  with_plant(["2027-01-04 00:00,FT-1,800"], required: "2", scene: () => {
     var met_count = 0
     for operation in 1..=40 {
       write_file("live.csv", "time,sensor,value\n{repeats}{low}")
@@ -1186,7 +1154,7 @@ test "a change to a log or the shutdowns gets a warning, unless it's before or a
   )
   arguments = "{settings} --summary log.csv {option} live.csv"
   readings = ["2027-01-04 00:00,FT-1,800", "2027-01-04 00:00,CL-1,2", "2027-01-04 10:00,FT-1,0"]
-  with_operation(readings, required: "2", scene: () => {
+  with_plant(readings, required: "2", scene: () => {
     put_live(original, keeps_time)
     of_original = run_command(arguments)
     put_live(changed, keeps_time)
