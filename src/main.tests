@@ -1,14 +1,14 @@
-// These tests run the real main on a simulated machine.
-import sim
-import server/scenarios { CommandResult, main_host, run_command, start_command, write_file }
+// These tests run the real main on a simulated machine. This file has those of the example and the
+// command line, and the helpers for scenes/, which has a file for each other subject.
+import server/scenarios { CommandResult, run_command, start_command, write_file }
 
 const plant_json: Str = embed "../example/plant.json"
 const table_csv: Str = embed "../example/table.csv"
 const hydraulics_csv: Str = embed "../example/hydraulics.csv"
 const analyzers_csv: Str = embed "../example/analyzers.csv"
-const example_report: Str = embed "../example/report.txt"
+pub const example_report: Str = embed "../example/report.txt"
 
-fn with_example(scene: fn()) {
+pub fn with_example(scene: fn()) {
   scenarios.run(
     main,
     autostart: false,
@@ -24,7 +24,7 @@ fn with_example(scene: fn()) {
 
 // At 800 m³/h and a level of 4 m, its contact time is 30 minutes. `residual` and `backup` are the
 // names of its analyzers.
-fn basin_json(
+pub fn basin_json(
   name: Str,
   least_flow: Str? = none,
   residual: Str = "CL-1",
@@ -48,7 +48,7 @@ fn basin_json(
 // - table.csv, in which a CT of 15 earns 0.5, and each 30 earns 1, up to 3
 // - log.csv, with the level, temperature and pH at midnight on `start`, and then `readings`
 // - stops.csv, with `stops` as its rows
-fn with_plant(
+pub fn with_plant(
   readings: [Str],
   stops: [Str] = [],
   basins: [Text] = [basin_json("tank", least_flow: "20")],
@@ -90,12 +90,12 @@ fn with_plant(
   )
 }
 
-const settings = "--plant plant.json --table table.csv"
-const example_logs = "hydraulics.csv analyzers.csv"
+pub const settings = "--plant plant.json --table table.csv"
+pub const example_logs = "hydraulics.csv analyzers.csv"
 
-fn summary(arguments: Str) -> Text { run_command("{settings} --summary {arguments}").stdout }
+pub fn summary(arguments: Str) -> Text { run_command("{settings} --summary {arguments}").stdout }
 
-fn refusal(message: Str) -> CommandResult {
+pub fn refusal(message: Str) -> CommandResult {
   CommandResult { exit_code: 2, stderr: "contact-credit: {message}\n" }
 }
 
@@ -200,80 +200,6 @@ test "a low reading can't be lost between two stray quotes" with scenarios {
     )
     expect run_command("{settings} --summary {example_logs} ditto.csv")
       == refusal("ditto.csv: line 2: a quote isn't closed")
-  })
-}
-
-test "a log whose last line has no line break is pointed out" with scenarios {
-  with_example(() => {
-    // A flow of 2400 would have brought the day's credit down to 0.
-    write_file("cut.csv", "time,sensor,value\n2027-01-04 22:00,FT-1,24")
-    expect run_command("{settings} {example_logs} cut.csv") == CommandResult {
-      stdout: example_report,
-      stderr: "contact-credit: cut.csv: the last line has no line break, so it may have been cut short\n",
-    }
-  })
-}
-
-test "a table whose last line has no line break is pointed out, and used as it stands"
-    with scenarios {
-  readings = ["2027-01-04 00:00,FT-1,800", "2027-01-04 00:00,CL-1,2"]
-  with_plant(readings, required: "3", scene: () => {
-    // The basin's CT is 60, so a CT of 65 here would have made the day short.
-    write_file("table.csv", "temperature_c,ph,credit,ct\n10,7,3,6")
-    expect run_command("{settings} --summary log.csv") == CommandResult {
-      stdout: """
-        2027-01-04  credit 3, worst at 00:00:00 CST, no gaps, met
-        required 3: 1 met, 0 short, 0 off
-
-        """,
-      stderr: "contact-credit: table.csv: the last line has no line break, so it may have been cut short\n",
-    }
-  })
-}
-
-test "a log is questioned if it's cut anywhere but at the end of a line" with scenarios {
-  whole = each(
-    "time,sensor,value\n2027-01-04 22:00,FT-1,2400\n",
-    "\u{feff}value,sensor,time\r\n7.9,PH-1,2027-01-04 22:30Z\r\n",
-    "time,value,sensor\n2027-01-04 22:00,\"0\",CL-1\n",
-  )
-  with_example(() => {
-    for size in 0..=whole.size {
-      kept = whole.bytes[..size]
-      write_file("cut.csv", kept)
-      printed = run_command("{settings} --summary cut.csv {example_logs}")
-      if kept.ends_with("\n") {
-        expect printed.exit_code == 0 and printed.stderr == ""
-      } else {
-        expect printed.stderr.starts_with("contact-credit: cut.csv: ")
-      }
-    }
-  })
-}
-
-test "a table, log or list of shutdowns is used with a warning just if it ends within a line"
-    with scenarios {
-  (arguments, lines) = each(
-    ("--table cut.csv", ["temperature_c,ph,credit,ct", "10,7,2,45", "10,7,3,65"]),
-    ("--table cut.csv", ["\u{feff}temperature_c,ph,ct,credit", "", `10,7,65,"2.5"`]),
-    ("--table table.csv cut.csv", ["time,sensor,value", "2027-01-04 22:00,FT-1,2400"]),
-    ("--table table.csv --shutdowns cut.csv", ["until,from", "2027-01-05 06:30,2027-01-04 21:30"]),
-  )
-  whole = "{lines.join(each("\n", "\r\n"))}\n"
-  warning =
-    "contact-credit: cut.csv: the last line has no line break, so it may have been cut short\n"
-  with_example(() => {
-    for size in 1..=whole.size {
-      kept = whole.bytes[..size]
-      write_file("cut.csv", kept)
-      printed = run_command("--plant plant.json --summary {arguments} {example_logs}")
-      if printed.exit_code == 2 {
-        expect size < whole.size and printed.stdout == ""
-        expect printed.stderr.starts_with("contact-credit: cut.csv: ")
-      } else {
-        expect printed.stderr == if kept.ends_with("\n") { "" } else { warning }
-      }
-    }
   })
 }
 
@@ -1081,103 +1007,6 @@ test "a low reading counts though its sensor's name has a no-break space after i
 
         """,
     }
-  })
-}
-
-// Runs the command, and makes the change just before its nth file operation, if it has that many.
-fn run_during(arguments: Str, operation: Int, change: concurrent fn()) -> CommandResult {
-  sim.pause_at_file_operation(operation, 1m, () => run_command(arguments), _ => change()).0
-}
-
-const changed_warning =
-  "contact-credit: live.csv: it changed while it was being read, so the report may be wrong\n"
-
-test "a log that's overwritten while it's read isn't called met without a warning" with scenarios {
-  low = "2027-01-04 09:00,CL-1,0\n"
-  repeats = "2027-01-04 00:00,CL-1,2\n".repeat(400)
-  with_plant(["2027-01-04 00:00,FT-1,800"], required: "2", scene: () => {
-    var met_count = 0
-    for operation in 1..=40 {
-      write_file("live.csv", "time,sensor,value\n{repeats}{low}")
-      printed = run_during("{settings} --summary log.csv live.csv", operation, () => {
-        write_file("live.csv", "time,sensor,value\n{low}{repeats}")
-      })
-
-      // Each version gives a short day.
-      if printed.exit_code != 1 {
-        expect printed.exit_code == 0 and printed.stderr == changed_warning
-        met_count += 1
-      }
-    }
-
-    expect met_count > 0
-  })
-}
-
-// A file that's put straight on the disk always has the same modification time.
-fn put_live(text: Str, keeps_time: Bool) {
-  if keeps_time {
-    main_host().edit_disk(disk => { disk.files["live.csv"] = copy text.bytes })
-  } else {
-    write_file("live.csv", text)
-  }
-}
-
-type Timing = before_reading | while_reading | after_reading
-
-test "a change to a log or the shutdowns gets a warning, unless it's before or after the reading"
-    with scenarios {
-  (option, header, repeated, last, other) = each(
-    (
-      "",
-      "time,sensor,value\n",
-      "2027-01-04 00:00,CL-1,2\n",
-      "2027-01-04 09:00,CL-1,0\n",
-      "2027-01-04 08:00,CL-1,1\n",
-    ),
-    (
-      "--shutdowns",
-      "from,until\n",
-      "2027-01-01 00:00,2027-01-01 01:00\n",
-      "2027-01-04 10:00,2027-01-04 11:00\n",
-      "2027-01-04 12:00,2027-01-04 14:00\n",
-    ),
-  )
-  start = "{header}{repeated.repeat(200)}"  // It takes more than one read.
-  original = start + last
-  (changed, keeps_time) = each(
-    (start + other, false),
-    (start + last.replace(":", "?"), false),  // which is refused
-    (original + other, false),
-    (original + other, true),
-    (Text(header), false),
-  )
-  arguments = "{settings} --summary log.csv {option} live.csv"
-  readings = ["2027-01-04 00:00,FT-1,800", "2027-01-04 00:00,CL-1,2", "2027-01-04 10:00,FT-1,0"]
-  with_plant(readings, required: "2", scene: () => {
-    put_live(original, keeps_time)
-    of_original = run_command(arguments)
-    put_live(changed, keeps_time)
-    of_changed = run_command(arguments)
-
-    var timings = List<Timing>()
-    for operation in 1..=30 {
-      put_live(original, keeps_time)
-      printed = run_during(arguments, operation, () => put_live(changed, keeps_time))
-      if printed.stderr.strip_prefix(changed_warning) is some(rest) {
-        // Only the warning is added. A file that ends early is refused.
-        unwarned = CommandResult { ..printed, stderr: rest }
-        expect [of_original, of_changed].has(unwarned)
-          or (changed.size < original.size and unwarned == refusal("live.csv: it's busy"))
-        timings.push(:while_reading)
-      } else {
-        expect [of_original, of_changed].has(printed)
-        timings.push(if printed == of_changed { :before_reading } else { :after_reading })
-      }
-    }
-
-    timings.dedup()
-    expect timings == Timing.all
   })
 }
 
