@@ -1,6 +1,8 @@
 // Files that are cut short.
 import server/scenarios { CommandResult, run_command, write_file }
-import ../main { example_logs, example_report, refusal, settings, with_example, with_plant }
+import ../main {
+  basin_json, example_logs, example_report, refusal, settings, with_example, with_plant,
+}
 
 fn cut_warning(file: Str) -> Text {
   "contact-credit: {file}: the last line has no line break, so it may have been cut short\n"
@@ -12,6 +14,24 @@ test "a log whose last line has no line break is pointed out" with scenarios {
     write_file("cut.csv", "time,sensor,value\n2027-01-04 22:00,FT-1,24")
     expect run_command("{settings} {example_logs} cut.csv")
       == CommandResult { stdout: example_report, stderr: cut_warning("cut.csv") }
+  })
+}
+
+test "a cut flow is used as it stands, in a plant with quoted numbers and a null dimension"
+    with scenarios {
+  tank = basin_json("tank", backup: "CL-1")
+    .replace(`"length_m": 20`, `"length_m": "20", "diameter_m": null`)
+  readings = ["2027-01-04 00:00,FT-1,800", "2027-01-04 00:00,CL-1,2"]
+  with_plant(readings, basins: [tank], required: `"2"`, scene: () => {
+    write_file("cut.csv", "time,sensor,value\n2027-01-04 22:00,FT-1,24")
+    expect run_command("{settings} --summary log.csv cut.csv") == CommandResult {
+      stdout: """
+        2027-01-04  credit 2, worst at 00:00:00 CST, no gaps, met
+        required 2: 1 met, 0 short, 0 off
+
+        """,
+      stderr: cut_warning("cut.csv"),
+    }
   })
 }
 

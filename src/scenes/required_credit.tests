@@ -93,10 +93,44 @@ test "only the reported days count toward the last line and the exit code" with 
   })
 }
 
+test "days before and after the readings are short for their whole length, even if that's 23 hours"
+    with scenarios {
+  readings = ["2026-03-07 00:00,FT-1,800", "2026-03-07 00:00,CL-1,2"]
+  with_plant(
+    readings,
+    start: "2026-03-07",
+    required: "2",
+    flow_stale_after: 86400,
+    residual_stale_after: 86400,
+    scene: () => {
+      expect run_command("{settings} --summary --from 2026-03-06 --to 2026-03-08 log.csv")
+        == CommandResult {
+          exit_code: 1,
+          stdout: """
+            2026-03-06  credit 0, worst at 00:00:00 CST, 1 gap, short for 24:00:00
+            2026-03-07  credit 2, worst at 00:00:00 CST, no gaps, met
+            2026-03-08  credit 0, worst at 00:00:00 CST, 1 gap, short for 23:00:00
+            required 2: 1 met, 2 short, 0 off; short for 47:00:00 in all, 24:00:00 at longest
+
+            """,
+        }
+    },
+  )
+}
+
 test "a required credit of 0 is refused" with scenarios {
   readings = ["2027-01-04 00:00,FT-1,800", "2027-01-04 00:00,CL-1,1.2"]
   with_plant(readings, required: "0", scene: () => {
     expect run_command("{settings} log.csv")
       == refusal(`plant.json: "required_credit": must be more than 0 and at most 1000`)
+  })
+}
+
+test "a required credit of null is refused, and doesn't turn off the check" with scenarios {
+  readings = ["2027-01-04 00:00,FT-1,800", "2027-01-04 00:00,CL-1,2"]
+  with_plant(readings, required: "null", scene: () => {
+    printed = run_command("{settings} log.csv")
+    expect printed.exit_code == 2 and printed.stdout == ""
+    expect printed.stderr.starts_with(`contact-credit: plant.json: "required_credit": `)
   })
 }
