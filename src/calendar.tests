@@ -1,7 +1,7 @@
-import tzdata
+import ./samples { zone_named }
 
 fn hours_in(date: Str, zone_name: Str) -> Int? {
-  time_zone = tzdata.load(zone_name) else panic("that's a time zone")
+  time_zone = zone_named(zone_name)
   period = try period_of(time.Date.parse(date) else panic("that's a date"), time_zone)
   (period.until - period.from) / 1h
 }
@@ -19,14 +19,14 @@ test hours_in {
 
 // Returns each day's date, with its start and its end in UTC.
 fn boundaries(first: Str, last: Str, zone_name: Str) -> List<Text> {
-  time_zone = tzdata.load(zone_name) else panic("that's a time zone")
+  time_zone = zone_named(zone_name)
   (some(from), some(to)) =
     (time.Date.parse(first), time.Date.parse(last)) else panic("those are dates")
   days(from, to, time_zone)
-    .map(day => "{day.date}: {utc(day.period.from)} to {utc(day.period.until)}")
+    .map(day => "{day.date}: {format_in_utc(day.period.from)} to {format_in_utc(day.period.until)}")
 }
 
-fn utc(moment: Moment) -> Text { zone.format("%d %H:%M", moment) }
+fn format_in_utc(moment: Moment) -> Text { zone.format("%d %H:%M", moment) }
 
 test "the days on either side of a skipped date meet" {
   expect boundaries("2011-12-29", "2011-12-31", "Pacific/Apia")

@@ -1,21 +1,17 @@
-import time
 import tzdata
 import ./measured
 import ./quantities { Quantity }
+import ./samples { utc, zone_named }
 
-fn in_chicago(text: Str) -> LoggedTime {
-  read_time(text, tzdata.load("America/Chicago") else panic("that's a time zone"))
-}
-
-fn utc(text: Str) -> Moment { time.parse(text) else panic("that's a time") }
+fn in_chicago(text: Str) -> LoggedTime { read_time(text, zone_named("America/Chicago")) }
 
 test "a time is local unless it has an offset" {
   expect in_chicago(each("2027-01-05 14:30", "2027-01-05T20:30:00Z", "2027-01-05 21:30:00+01:00"))
-    == :exact(utc("2027-01-05T20:30:00Z"))
+    == :exact(utc("2027-01-05 20:30"))
 }
 
 test "midnight has to be written" {
-  expect in_chicago("2027-01-05 00:00") == :exact(utc("2027-01-05T06:00:00Z"))
+  expect in_chicago("2027-01-05 00:00") == :exact(utc("2027-01-05 06:00"))
   expect in_chicago("2027-01-05") fails :date_alone
 }
 
@@ -55,16 +51,15 @@ test "a date alone needs its time of day in any other spelling too" {
 }
 
 test "a time that can't be placed isn't guessed" {
-  expect in_chicago("2026-11-01 01:30")
-    == :either(utc("2026-11-01T06:30:00Z"), utc("2026-11-01T07:30:00Z"))
-  expect in_chicago("2026-11-01 01:30-06:00") == :exact(utc("2026-11-01T07:30:00Z"))
+  expect in_chicago("2026-11-01 01:30") == :either(utc("2026-11-01 06:30"), utc("2026-11-01 07:30"))
+  expect in_chicago("2026-11-01 01:30-06:00") == :exact(utc("2026-11-01 07:30"))
   expect in_chicago("2026-03-08 02:30") fails :skipped
   expect in_chicago(each("", "1/5/2027 14:30", "2027-02-30 00:00")) fails :malformed
   expect in_chicago(each("0000-01-01 00:00", "9999-12-31 23:59")) fails :out_of_range
 }
 
 test "an offset is accepted just if it's within those of the world's clocks" {
-  noon = utc("2027-01-05T12:00:00Z")
+  noon = utc("2027-01-05 12:00")
   real = tzdata.names().filter_map(name => tzdata.load(name)?.offset_at(noon).seconds)
   (some(lowest), some(highest)) = (real.min(), real.max()) else panic("there are time zones")
   for minutes in -1439..=1439 {

@@ -1,7 +1,6 @@
-import time
 import ./input { BadInput }
 import ./plant as plant_file
-import ./samples { spaces }
+import ./samples { spaces, utc }
 
 const example: Str = embed "../example/plant.json"
 
@@ -20,21 +19,19 @@ fn logs_of(files: [Str]) -> Logs {
   logs
 }
 
-fn utc(clock: Str) -> Moment {
-  time.parse("2027-01-05T{clock}:00Z") else panic("that's a time")
-}
-
 test "readings from several files reach each basin that names their sensor" {
   logs = logs_of([
     "time,sensor,value\n2027-01-05 03:00,FT-1,700\n2027-01-05 02:30,CL-2,1.1\n",
     "sensor,value,time\nFT-1,600,2027-01-05T08:00Z\n",
   ])
-  expect logs.extent() == (utc("08:00"), utc("09:00"))
+  expect logs.extent() == (utc("2027-01-05 08:00"), utc("2027-01-05 09:00"))
 
   basins = logs.into_basins(plant_file.parse(example))
-  expect basins.map(basin => basin.statuses(utc("08:45")).flow) == [:good(600), :good(600)]
-  expect basins.map(basin => basin.statuses(utc("08:45")).residual) == [:bad(:missing), :good(1.1)]
-  expect basins[1].statuses(utc("12:30")).residual == :bad(:stale)
+  expect basins.map(basin => basin.statuses(utc("2027-01-05 08:45")).flow)
+    == [:good(600), :good(600)]
+  expect basins.map(basin => basin.statuses(utc("2027-01-05 08:45")).residual)
+    == [:bad(:missing), :good(1.1)]
+  expect basins[1].statuses(utc("2027-01-05 12:30")).residual == :bad(:stale)
 }
 
 test "other sensors are ignored, and remembered" {
@@ -50,7 +47,7 @@ test "a reading counts whatever spaces are around its cells, in quotes or not" {
   cells = ["2027-01-05T08:00Z", "CL-1", "0.1"].map(cell => "{quote}{before}{cell}{after}{quote}")
   logs = logs_of(["time,sensor,value\n{cells.join(",")}\n"])
   expect logs.ignored_sensors.is_empty()
-  expect logs.readings.get("CL-1") == [Reading { at: utc("08:00"), status: :good(0.1) }]
+  expect logs.readings.get("CL-1") == [Reading { at: utc("2027-01-05 08:00"), status: :good(0.1) }]
 }
 
 test "a value that's only a space is a blank, and a space inside a sensor's name stays" {
@@ -58,7 +55,8 @@ test "a value that's only a space is a blank, and a space inside a sensor's name
   logs = logs_of([
     "time,sensor,value\n2027-01-05T08:00Z,CL-1,{space}\n2027-01-05T08:00Z,CL{space}-1,2\n",
   ])
-  expect logs.readings.get("CL-1") == [Reading { at: utc("08:00"), status: :bad(:missing) }]
+  expect logs.readings.get("CL-1")
+    == [Reading { at: utc("2027-01-05 08:00"), status: :bad(:missing) }]
   expect logs.ignored_sensors.keys() == ["CL{space}-1"]
 }
 
@@ -67,7 +65,7 @@ test "a reading in the hour that comes twice is a fault both times, until the ne
     "time,sensor,value\n2026-11-01 00:30,FT-1,5\n2026-11-01 01:30,FT-1,6\n2026-11-01 02:30,FT-1,7\n",
   ])
   basins = logs.into_basins(plant_file.parse(example))
-  start = time.parse("2026-11-01T05:30:00Z") else panic("that's a time")
+  start = utc("2026-11-01 05:30")
   expect [0h, 1h, 2h, 3h].map(later => basins[0].statuses(start + later).flow)
     == [:good(5), :bad(:ambiguous), :bad(:ambiguous), :good(7)]
 }

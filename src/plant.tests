@@ -2,10 +2,22 @@ import ./samples { spaces }
 
 const example: Str = embed "../example/plant.json"
 
-// Returns what's wrong with the example after this edit.
-fn problem(before: Str, after: Str) -> Text {
-  _ = parse(example.replace(before, after)) catch e { return e.message }
+fn problem_in(text: Str) -> Text {
+  _ = parse(text) catch e { return e.message }
   "none"
+}
+
+// Returns what's wrong with the example after this edit.
+fn problem(before: Str, after: Str) -> Text { problem_in(example.replace(before, after)) }
+
+fn plant_with(basins: [Text]) -> Text {
+  """
+    \{
+      "time_zone": "America/Chicago",
+      "stale_after_seconds": \{"flow": 60, "level": 60, "temperature": 60, "ph": 60, "residual": 60},
+      "basins": [{basins.join(",")}]
+    }
+    """
 }
 
 test "basins may be rectangular or round, and may share sensors" {
@@ -95,7 +107,7 @@ test "a plant is refused just if two of its basins name one residual sensor" {
       """)
   }
 
-  message = problem(example[example.find('[') else 0..], "[{basins.join(",")}]}")
+  message = problem_in(plant_with(basins))
   if [(0, 1), (0, 2), (1, 2)].first_where(((i, j)) => residuals[i] == residuals[j])
       is some((i, j)) {
     expect message.contains("\"{residuals[i]}\"")
@@ -157,7 +169,7 @@ test "a backup is refused just if another basin has it too, as its backup or its
   both = example
     .replace(`"length_m"`, backed_up_by("\"{first}\""))
     .replace(`"diameter_m"`, "\"backup_residual\": \"{second}\", \"diameter_m\"")
-  expect problem(example, both)
+  expect problem_in(both)
     == if ["CL-2", second].first_where(name => name == "CL-1" or name == first) is some(name) {
       "sensor \"{name}\" can't measure the residual of both \"contact tank\" and \"clearwell\""
     } else {
@@ -177,5 +189,5 @@ test "other mistakes are described" {
   expect problem(`"flow": 14400`, `"flow": 0`).contains("stale_after_seconds.flow")
   expect problem(`, "residual": "CL-2"`, "").contains("basins[1].sensors.residual")
   expect problem(`"CL-2"`, `"CL-2 "`).contains("basins[1].sensors.residual")
-  expect problem(example[example.find('[') else 0..], "[]}") == "the plant has no basins"
+  expect problem_in(plant_with([])) == "the plant has no basins"
 }

@@ -1,4 +1,7 @@
 // Small basins, a small table and other samples, for the tests of several modules.
+import time
+import tzdata
+import zone
 import ./basin { Basin }
 import ./contact { Tank }
 import ./credit_table { CreditTable, Entry }
@@ -6,6 +9,13 @@ import ./measured { Measured }
 import ./period { Period }
 import ./quantities { PerQuantity }
 import ./series { Reading, Series }
+
+// Takes a time such as "2027-01-05 20:30".
+pub fn utc(text: Str) -> Moment {
+  time.parse("{text.replace(" ", "T")}:00Z") else panic("that's a time")
+}
+
+pub fn zone_named(name: Str) -> zone.Zone { tzdata.load(name) else panic("that's a time zone") }
 
 pub fn minute(count: Int) -> Moment { Moment.epoch() + 1m * count }
 

@@ -1,4 +1,4 @@
-fn minute(count: Int) -> Moment { Moment.epoch() + 1m * count }
+import ./samples { minute }
 
 fn series_of(logged: [(Int, Status<Measured>)]) -> Series {
   Series(logged.map(((at, status)) => Reading { at: minute(at), status }), stale_after: 15m)

@@ -1,12 +1,11 @@
-import time
-import tzdata
 import ./input { BadInput }
+import ./samples { utc, zone_named }
 
 fn period_on(line: Str, header: Str = "from,until") -> Period {
   var rows = new_rows()
   _ = rows.add_line(header)
   _ = rows.add_line(line)
-  read_period(rows, tzdata.load("America/Chicago") else panic("that's a zone"))
+  read_period(rows, zone_named("America/Chicago"))
 }
 
 fn problem(line: Str) -> Text {
@@ -14,10 +13,8 @@ fn problem(line: Str) -> Text {
   "none"
 }
 
-fn utc(text: Str) -> Moment { time.parse("{text}:00Z") else panic("that's a time") }
-
 test "a time is local unless it has an offset, and the columns come in either order" {
-  expected = Period { from: utc("2026-11-01T03:00"), until: utc("2026-11-01T07:30") }
+  expected = Period { from: utc("2026-11-01 03:00"), until: utc("2026-11-01 07:30") }
   expect period_on("2026-10-31 22:00,2026-11-01 01:30-06:00") == expected
   expect period_on("2026-11-01T07:30Z, 2026-10-31 22:00", header: "until,from") == expected
   expect period_on("\u{a0}2026-10-31 22:00,2026-11-01T07:30Z\u{3000}") == expected
