@@ -5,6 +5,9 @@ import ./period { Period }
 
 pub data CalendarDay { date: time.Date, period: Period }
 
+// Every day in these years has a start and an end in every time zone.
+pub fn is_supported_year(year: Int) -> Bool { 1 <= year <= 9998 }
+
 fn next_date(date: time.Date) -> time.Date {
   claim result.day_number() == date.day_number() + 1
 

@@ -1,9 +1,10 @@
 // Gathers the readings from any number of log files, and hands them to the basins.
 import ./basin { Basin }
 import ./input { Rows }
-import ./log_cells
 import ./plant { Plant }
 import ./series { Reading, Series }
+import ./time_cell
+import ./value_cell
 
 pub type Logs {
   readings: Map<Text, List<Reading>>,
@@ -24,13 +25,13 @@ pub fn Logs.add_row(edit self, row: Rows, plant: Plant) {
 
   // Without its time, there's no telling which day a low reading belongs to, so it can't be
   // skipped.
-  logged_time = log_cells.read_time(row.cell("time"), plant.time_zone) catch problem {
+  logged_time = time_cell.read_time(row.cell("time"), plant.time_zone) catch problem {
     fail row.bad_cell("time", problem.message)
   }
 
   edit readings = @readings.get_or_insert(name, [])
   match logged_time {
-    :exact(at) => readings.push(Reading { at, status: log_cells.read_status(row.cell("value")) })
+    :exact(at) => readings.push(Reading { at, status: value_cell.read_status(row.cell("value")) })
     // A guess could hide a low reading, so the sensor counts as faulty at both.
     :either(first, second) => for at in [first, second] {
       readings.push(Reading { at, status: :bad(:ambiguous) })

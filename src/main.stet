@@ -8,7 +8,6 @@ import ./calendar
 import ./credit_table { CreditTable }
 import ./day
 import ./input { BadInput, Rows }
-import ./log_cells
 import ./logs { Logs }
 import ./period { Period }
 import ./plant { Plant }
@@ -30,7 +29,7 @@ data Options {
 } where not (from is some(first) and to is some(last) and first > last), "--from is after --to"
 
 type ReportDate = time.Date
-  where log_cells.is_supported_year(it.year), "must be in the years 1 to 9998"
+  where calendar.is_supported_year(it.year), "must be in the years 1 to 9998"
 
 type LogFiles = List<cli.File> where it.size > 0
 

@@ -1,8 +1,8 @@
 // Reads the rows of the operator's list of shutdowns.
 import zone
 import ./input { Rows }
-import ./log_cells
 import ./period { Period }
+import ./time_cell
 
 pub fn new_rows() -> Rows { Rows(["from", "until"]) }
 
@@ -14,7 +14,7 @@ pub fn read_period(row: Rows, time_zone: zone.Zone) -> Period {
 }
 
 fn read_moment(row: Rows, column: Str, time_zone: zone.Zone) -> Moment {
-  written = log_cells.read_time(row.cell(column), time_zone) catch problem {
+  written = time_cell.read_time(row.cell(column), time_zone) catch problem {
     fail row.bad_cell(column, problem.message)
   }
 
