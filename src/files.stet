@@ -4,7 +4,7 @@ import cli
 import io
 import streams
 import system
-import ./credit_table { CreditTable }
+import ./credit_table { CreditTable, Entry }
 import ./input { BadInput, Rows }
 import ./logs { Logs }
 import ./messages { Failure, warn }
@@ -15,20 +15,18 @@ import ./table_file
 import ./time_set { TimeSet }
 
 pub fn read_plant(file: cli.File) -> Plant {
-  name_in_failures(file, path => plant.parse(io.read_text(path)))
+  name_in_failures(file, () => plant.parse(io.read_text(file.path())))
 }
 
 pub fn read_table(file: cli.File) -> CreditTable {
-  name_in_failures(file, path => {
-    text = io.read_text(path)
-    warn_if_cut_short(file, text)
-    table_file.parse(text)
-  })
+  var entries = List<Entry>()
+  each_row(file, :whole, table_file.new_rows(), row => entries.push(table_file.read_entry(row)))
+  name_in_failures(file, () => table_file.build(entries))
 }
 
 pub fn read_shutdowns(file: cli.File, site: Plant) -> TimeSet {
   var listed = List<Period>()
-  each_row(file, shutdown_file.new_rows(), row => {
+  each_row(file, :streamed, shutdown_file.new_rows(), row => {
     listed.push(shutdown_file.read_period(row, site.time_zone))
   })
 
@@ -38,31 +36,55 @@ pub fn read_shutdowns(file: cli.File, site: Plant) -> TimeSet {
 pub fn read_logs(files: [cli.File], site: Plant) -> Logs {
   var gathered = Logs()
   for file in files {
-    each_row(file, logs.new_rows(), row => gathered.add_row(row, site))
+    each_row(file, :streamed, logs.new_rows(), row => gathered.add_row(row, site))
   }
 
   gathered
 }
 
-fn each_row(file: cli.File, take rows: Rows, handle: fn(Rows) fails BadInput) {
-  name_in_failures(file, path => {
-    opened = io.open(path)
-    before = opened.stat()
-    each_line(opened, line => {
-      if rows.add_line(line) { handle(rows) }
-      warn_if_cut_short(file, line)
-    }) catch e {
-      warn_if_changed(file, opened, before)  // The change may be why it's refused.
-      fail e
-    }
+// A table is small enough to read whole, but a log may have millions of lines.
+type ReadMode = whole | streamed
 
-    warn_if_changed(file, opened, before)
+fn each_row(file: cli.File, mode: ReadMode, take rows: Rows, handle: fn(Rows) fails BadInput) {
+  name_in_failures(file, () => {
+    each_line(file, mode, line => if rows.add_line(line) { handle(rows) })
     rows.finish()
   })
 }
 
-// Passes on each line with its ending, which `io.Reader.each_line` would drop.
-fn each_line<E>(opened: io.File, handle: fn([u8]) fails E) {
+fn each_line(file: cli.File, mode: ReadMode, handle: fn([u8]) fails BadInput) {
+  match mode {
+    :whole => each_line_of_whole(file, handle)
+    :streamed => each_line_of_stream(file, handle)
+  }
+}
+
+// The file's end is seen first, so one that's cut short gets its warning even if it's then refused.
+// It needs no check for a change, since `io.read_text` starts again if the file is rewritten.
+fn each_line_of_whole(file: cli.File, handle: fn([u8]) fails BadInput) {
+  text = io.read_text(file.path())
+  warn_if_cut_short(file, text)
+  for line in text.lines() { handle(line) }
+}
+
+// A refused line ends the reading, so a cut line only gets its warning if it's accepted. Lines that
+// were handed on can't be taken back, so a change can only be warned of.
+fn each_line_of_stream(file: cli.File, handle: fn([u8]) fails BadInput) {
+  opened = io.open(file.path())
+  before = opened.stat()
+  each_line_with_ending(opened, line => {
+    handle(line)
+    warn_if_cut_short(file, line)
+  }) catch e {
+    warn_if_changed(file, opened, before)  // The change may be why it's refused.
+    fail e
+  }
+
+  warn_if_changed(file, opened, before)
+}
+
+// `io.Reader.each_line` would drop the endings.
+fn each_line_with_ending<E>(opened: io.File, handle: fn([u8]) fails E) {
   var source = opened.reader(), lines = streams.LineReader.new(system.no_limit)
   while lines.next(() => source.next()) catch streams.LineTooLong(_) { panic("there's no limit") } {
     handle(lines.line_with_ending())
@@ -70,8 +92,8 @@ fn each_line<E>(opened: io.File, handle: fn([u8]) fails E) {
 }
 
 // Runs `read`, and names the file in any failure.
-fn name_in_failures<T: Owned>(file: cli.File, read: fn(Path) -> T fails BadInput | io.Error) -> T {
-  read(file.path()) catch e {
+fn name_in_failures<T: Owned>(file: cli.File, read: fn() -> T fails BadInput | io.Error) -> T {
+  read() catch e {
     fail Failure.bad_input(match e {
       BadInput(mistake) => "{file.text()}: {mistake.message}"
       io.Error(error) => "{error.unquoted()}"

@@ -1,6 +1,6 @@
 import ./input { BadInput }
 import ./plant as plant_file
-import ./samples { spaces, utc }
+import ./samples { each_row_in, spaces, utc }
 
 const example: Str = embed "../example/plant.json"
 
@@ -8,12 +8,7 @@ fn logs_of(files: [Str]) -> Logs {
   plant = plant_file.parse(example)
   var logs = Logs()
   for file in files {
-    var rows = new_rows()
-    for line in file.lines() {
-      if rows.add_line(line) { logs.add_row(rows, plant) }
-    }
-
-    rows.finish()
+    each_row_in(file, new_rows(), row => logs.add_row(row, plant))
   }
 
   logs

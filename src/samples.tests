@@ -5,6 +5,7 @@ import zone
 import ./basin { Basin }
 import ./contact { Tank }
 import ./credit_table { CreditTable, Entry }
+import ./input { BadInput, Rows }
 import ./measured { Measured }
 import ./period { Period }
 import ./quantities { PerQuantity }
@@ -57,6 +58,14 @@ pub fn one_column() -> CreditTable {
     Entry { temperature: 10, ph: 7, ct: 80, credit: 2 },
     Entry { temperature: 10, ph: 7, ct: 120, credit: 3 },
   ])
+}
+
+pub fn each_row_in(text: Str, take rows: Rows, handle: fn(Rows) fails BadInput) {
+  for line in text.lines() {
+    if rows.add_line(line) { handle(rows) }
+  }
+
+  rows.finish()
 }
 
 // All that Unicode calls white space, except for the two that end a line of CSV.

@@ -1,12 +1,20 @@
+import ./samples { each_row_in }
+
 const header = "temperature_c,ph,ct,credit\n"
 
+fn table_of(text: Str) -> CreditTable {
+  var entries = List<Entry>()
+  each_row_in(text, new_rows(), row => entries.push(read_entry(row)))
+  build(entries)
+}
+
 fn problem(text: Str) -> Text {
-  _ = parse(text) catch e { return e.message }
+  _ = table_of(text) catch e { return e.message }
   "none"
 }
 
 test "a spreadsheet's export is read, with its columns in any order" {
-  credits = parse("\u{feff}credit,ct,ph,temperature_c\r\n2, 80 ,7,0.5\r\n\r\n\"1.5\",40,7.0,0.5")
+  credits = table_of("\u{feff}credit,ct,ph,temperature_c\r\n2, 80 ,7,0.5\r\n\r\n\"1.5\",40,7.0,0.5")
   expect credits.entries == [
     Entry { temperature: 0.5, ph: 7, ct: 40, credit: 1.5 },
     Entry { temperature: 0.5, ph: 7, ct: 80, credit: 2 },
@@ -14,7 +22,7 @@ test "a spreadsheet's export is read, with its columns in any order" {
 }
 
 test "any kind of space around a cell is dropped" {
-  expect parse("{header}\u{a0}5,7\u{202f},\u{3000}9 ,1\u{b}\n").entries
+  expect table_of("{header}\u{a0}5,7\u{202f},\u{3000}9 ,1\u{b}\n").entries
     == [Entry { temperature: 5, ph: 7, ct: 9, credit: 1 }]
 }
 
