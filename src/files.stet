@@ -4,14 +4,14 @@ import cli
 import io
 import streams
 import system
-import ./credit_table { CreditTable, Entry }
+import ./credit_table { CreditTable }
 import ./input { BadInput, Rows }
 import ./logs { Logs }
 import ./messages { Failure, warn }
 import ./period { Period }
 import ./plant { Plant }
 import ./shutdown_file
-import ./table_file
+import ./table_file { TableDraft }
 import ./time_set { TimeSet }
 
 pub fn read_plant(file: cli.File) -> Plant {
@@ -19,9 +19,9 @@ pub fn read_plant(file: cli.File) -> Plant {
 }
 
 pub fn read_table(file: cli.File) -> CreditTable {
-  var entries = List<Entry>()
-  each_row(file, :whole, table_file.new_rows(), row => entries.push(table_file.read_entry(row)))
-  name_in_failures(file, () => table_file.build(entries))
+  var draft = TableDraft()
+  each_row(file, :whole, table_file.new_rows(), row => draft.add_row(row))
+  name_in_failures(file, () => draft.finish())
 }
 
 pub fn read_shutdowns(file: cli.File, site: Plant) -> TimeSet {

@@ -19,7 +19,8 @@ data PlantFile {
   basins: List<BasinEntry>,
 }
 
-// A required credit of null is refused, or else it would quietly turn off the check.
+// A required credit of null is refused, or else it would quietly turn off the check. This setting
+// covers the whole record, which has no other optional field.
 PlantFile is Json { null_is_none = false }
 
 data BasinEntry {
@@ -30,7 +31,9 @@ data BasinEntry {
   depth_m: Length,
   baffling_factor: BafflingFactor,
   least_flow_m3h: Flow = 0,
-  backup_residual: Name??,  // some(none) is a null, which is refused
+  // A dimension may be null, so this record can't use `null_is_none`. A null backup is read as
+  // some(none) instead, which `backup` refuses.
+  backup_residual: Name??,
   sensors: PerQuantity<Name>,
 }
 
@@ -51,12 +54,16 @@ pub type Plant {
   pub readonly sensors: Map<Text, SensorPlan>,
 }
   // Residual is measured at each basin's own outlet, so no analyzer earns twice.
-  claim every j in 0..@basins.size {
+  claim share_no_analyzer(@basins)
+
+spec fn share_no_analyzer(basins: [BasinPlan]) -> Bool {
+  every j in 0..basins.size {
     every i in 0..j {
-      not @basins[i].has_analyzer(@basins[j].sensor_names.residual)
-        and if @basins[j].backup_residual is some(backup) { not @basins[i].has_analyzer(backup) }
+      not basins[i].has_analyzer(basins[j].sensor_names.residual)
+        and if basins[j].backup_residual is some(backup) { not basins[i].has_analyzer(backup) }
     }
   }
+}
 
 spec fn BasinPlan.has_analyzer(self, sensor: Text) -> Bool {
   @sensor_names.residual == sensor or @backup_residual == sensor
@@ -64,47 +71,85 @@ spec fn BasinPlan.has_analyzer(self, sensor: Text) -> Bool {
 
 pub fn parse(text: Str) -> Plant {
   file = json.decode_strict<PlantFile>(text) catch e { fail BadInput { message: "{e}" } }
-  time_zone = tzdata.load(file.time_zone) else fail BadInput {
-    message: "\"{file.time_zone}\" isn't a time zone, such as America/Chicago",
-  }
+  time_zone = load_zone(file.time_zone)
+  basins = plan_basins(file.basins)
+  sensors = plan_sensors(basins, file.stale_after_seconds)
+  Plant { time_zone, required_credit: file.required_credit, basins, sensors }
+}
 
-  if file.basins.is_empty() { fail BadInput { message: "the plant has no basins" } }
+fn load_zone(name: Str) -> zone.Zone {
+  tzdata.load(name)
+    else fail BadInput { message: "\"{name}\" isn't a time zone, such as America/Chicago" }
+}
 
-  var basins = List<BasinPlan>(), names = Set<Text>(), basin_by_residual = Map<Text, Text>()
-  for entry in file.basins {
+fn plan_basins(entries: [BasinEntry]) -> List<BasinPlan> {
+  claim if succeeds { share_no_analyzer(result) }
+
+  if entries.is_empty() { fail BadInput { message: "the plant has no basins" } }
+
+  var basins = List<BasinPlan>(), names = Set<Text>(), basin_by_analyzer = Map<Text, Text>()
+  for entry in entries {
     // Every analyzer so far is in the map, so one that isn't there is new.
     invariant every basin in basins {
-      basin_by_residual.has(basin.sensor_names.residual)
-        and if basin.backup_residual is some(backup) { basin_by_residual.has(backup) }
+      basin_by_analyzer.has(basin.sensor_names.residual)
+        and if basin.backup_residual is some(backup) { basin_by_analyzer.has(backup) }
     }
 
-    // A basin that's listed twice would earn its credit twice.
-    if names.has(entry.name) {
-      fail BadInput { message: "basin \"{entry.name}\" is listed twice" }
-    }
-
-    backup_residual = entry.backup()
-    var residuals: List<Text> = [entry.sensors.residual]
-    if backup_residual is some(backup) { residuals.push(backup) }
-    for residual in residuals {
-      if basin_by_residual.get(residual) is some(other) {
-        fail BadInput {
-          message: "sensor \"{residual}\" can't measure the residual of both \"{other}\" and \"{entry.name}\"",
-        }
-      }
-    }
-
-    names.add(entry.name)
-    for residual in residuals { basin_by_residual[residual] = entry.name }
-    basins.push(BasinPlan {
-      name: entry.name,
-      tank: entry.tank(),
-      sensor_names: entry.sensors.map(name => Text(name)),
-      backup_residual,
-    })
+    reserve_name(edit names, entry.name)
+    backup = entry.backup()
+    reserve_analyzers(edit basin_by_analyzer, entry.name, entry.sensors.residual, backup)
+    basins.push(entry.plan(backup))
   }
 
-  Plant { time_zone, required_credit: file.required_credit, basins, sensors: file.sensors() }
+  basins
+}
+
+// A basin that's listed twice would earn its credit twice.
+fn reserve_name(edit names: Set<Text>, name: Text) {
+  if names.has(name) {
+    fail BadInput { message: "basin \"{name}\" is listed twice" }
+  }
+
+  names.add(name)
+}
+
+// Both are checked before either is added, since a basin may name its usual analyzer as its backup.
+fn reserve_analyzers(
+  edit basin_by_analyzer: Map<Text, Text>,
+  basin: Text,
+  usual: Text,
+  backup: Text?,
+) {
+  claim if succeeds {
+    every analyzer: Text {
+      if analyzer == usual or backup == analyzer {
+        basin_by_analyzer.has(analyzer) and not (old basin_by_analyzer).has(analyzer)
+      } else {
+        basin_by_analyzer.has(analyzer) == (old basin_by_analyzer).has(analyzer)
+      }
+    }
+  }
+
+  var analyzers: List<Text> = [usual]
+  if backup is some(analyzer) { analyzers.push(analyzer) }
+  for analyzer in analyzers {
+    if basin_by_analyzer.get(analyzer) is some(other) {
+      fail BadInput {
+        message: "sensor \"{analyzer}\" can't measure the residual of both \"{other}\" and \"{basin}\"",
+      }
+    }
+  }
+
+  for analyzer in analyzers { basin_by_analyzer[analyzer] = basin }
+}
+
+fn BasinEntry.plan(self, take backup_residual: Text?) -> BasinPlan {
+  BasinPlan {
+    name: @name,
+    tank: @tank(),
+    sensor_names: @sensors.map(name => Text(name)),
+    backup_residual,
+  }
 }
 
 fn BasinEntry.backup(self) -> Text? {
@@ -146,11 +191,14 @@ fn BasinEntry.tank(self) -> Tank {
   }
 }
 
-fn PlantFile.sensors(self) -> Map<Text, SensorPlan> {
+fn plan_sensors(
+  basins: [BasinPlan],
+  stale_after_seconds: PerQuantity<Seconds>,
+) -> Map<Text, SensorPlan> {
   var sensors = Map<Text, SensorPlan>()
-  for basin in @basins {
-    var named = Quantity.all.map(quantity => (quantity, Text(basin.sensors.get(quantity))))
-    if basin.backup() is some(backup) { named.push((:residual, backup)) }
+  for basin in basins {
+    var named = Quantity.all.map(quantity => (quantity, Text(basin.sensor_names.get(quantity))))
+    if basin.backup_residual is some(backup) { named.push((:residual, backup)) }
     for (quantity, name) in named {
       if sensors.get(name) is some(known) and known.quantity != quantity {
         fail BadInput {
@@ -160,7 +208,7 @@ fn PlantFile.sensors(self) -> Map<Text, SensorPlan> {
 
       sensors[name] = SensorPlan {
         quantity,
-        stale_after: Duration.from_seconds(@stale_after_seconds.get(quantity)),
+        stale_after: Duration.from_seconds(stale_after_seconds.get(quantity)),
       }
     }
   }

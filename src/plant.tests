@@ -191,3 +191,11 @@ test "other mistakes are described" {
   expect problem(`"CL-2"`, `"CL-2 "`).contains("basins[1].sensors.residual")
   expect problem_in(plant_with([])) == "the plant has no basins"
 }
+
+test "of several mistakes, the first basin's is described, and a sensor's two uses come last" {
+  two_uses = example.replace("CL-1", "LT-1")
+  listed_twice = two_uses.replace("clearwell", "contact tank")
+  expect problem_in(listed_twice) == `basin "contact tank" is listed twice`
+  expect problem_in(listed_twice.replace("width_m", "diameter_m"))
+    == `basin "contact tank" needs either length_m and width_m, or diameter_m`
+}

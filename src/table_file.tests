@@ -3,9 +3,9 @@ import ./samples { each_row_in }
 const header = "temperature_c,ph,ct,credit\n"
 
 fn table_of(text: Str) -> CreditTable {
-  var entries = List<Entry>()
-  each_row_in(text, new_rows(), row => entries.push(read_entry(row)))
-  build(entries)
+  var draft = TableDraft()
+  each_row_in(text, new_rows(), row => draft.add_row(row))
+  draft.finish()
 }
 
 fn problem(text: Str) -> Text {
