@@ -12,6 +12,8 @@ import ./shutdowns
 import ./time_set { TimeSet }
 import ./worst { Worst }
 
+part proofs/day
+
 pub data Day {
   date: time.Date,
   period: Period,
@@ -33,46 +35,6 @@ pub data BasinState {
   uses_backup: Bool,  // whether the residual is the backup's
   contact_minutes: Number?,
   outcome: Outcome,
-}
-
-// Whether a basin's part of the report has its own readings and rating at `moment`.
-spec fn BasinState.shows(self, basin: Basin, credits: CreditTable, moment: Moment) -> Bool {
-  @name == basin.name
-    and @statuses == basin.statuses(moment)
-    and @uses_backup == basin.uses_backup(moment)
-    and @outcome == basin.outcome(credits, moment)
-    and is_shown_time(@contact_minutes, basin, moment)
-}
-
-// There's a contact time whenever the flow and the level allow one, even during a gap.
-spec fn is_shown_time(shown: Number?, basin: Basin, moment: Moment) -> Bool {
-  statuses = basin.statuses(moment)
-  if statuses.level is :good(level)
-      and statuses.flow is :good(flow)
-      and flow > 0
-      and flow >= basin.tank.least_flow
-      and level <= basin.tank.depth {
-    shown is some(minutes) and basin.tank.is_contact_time(minutes, level, flow)
-  } else {
-    shown is none
-  }
-}
-
-// A day is short if any moment is, off if it's wholly off, and otherwise met.
-spec fn Verdict.is_of(
-  self,
-  basins: [Basin],
-  credits: CreditTable,
-  period: Period,
-  off: TimeSet,
-  required: RequiredCredit,
-) -> Bool {
-  (self is :short) == (any moment: Moment {
-    period.has(moment) and shortfalls.is_short(basins, credits, off, required, moment)
-  })
-    and (self is :off) == every moment: Moment {
-      if period.has(moment) { off.has(moment) }
-    }
 }
 
 pub fn rate(
@@ -155,77 +117,6 @@ fn states_at(basins: [Basin], credits: CreditTable, now: Moment) -> List<BasinSt
   })
 }
 
-// What must never happen, whatever the rules for off time and verdicts say: that water went out
-// with too little credit, and the day doesn't own up to it.
-pub proof fn a_moment_counts_unless_listed_and_every_meter_showed_no_flow(
-  date: time.Date,
-  period: Period,
-  basins: [Basin],
-  credits: CreditTable,
-  listed: TimeSet,
-  requirement: RequiredCredit?,
-  moment: Moment,
-) {
-  require period.has(moment)
-  require not listed.has(moment) or any basin in basins { may_have_flowed(basin, moment) }
-
-  claim rate(date, period, basins, credits, listed, requirement).worst is some(lowest)
-    and lowest.credit.units <= worst.earned(basins, credits, moment)
-  claim if requirement is some(required)
-      and worst.earned(basins, credits, moment) < required.units {
-    rate(date, period, basins, credits, listed, requirement).verdict is some(:short)
-      and shortfalls.shows(
-        rate(date, period, basins, credits, listed, requirement).shortfalls,
-        moment,
-      )
-  }
-}
-
-spec fn may_have_flowed(basin: Basin, moment: Moment) -> Bool {
-  match basin.sensors.flow.status(moment) {
-    :good(flow) => flow < 0 or (flow > 0 and measured.excess(flow, basin.tank.least_flow) >= 0)
-    :bad(_) => true
-  }
-}
-
-// A basin with no least flow has one of 0, so this covers setting one too.
-pub proof fn raising_a_least_flow_only_helps_by_turning_listed_time_off(
-  date: time.Date,
-  period: Period,
-  basins: [Basin],
-  raised: [Basin],
-  credits: CreditTable,
-  listed: TimeSet,
-  requirement: RequiredCredit?,
-) {
-  require raised.size == basins.size
-  require every at, basin in basins { basin.is_raised_to(raised[at]) }
-
-  // The day is no better, unless its old worst moment was listed and is now off.
-  claim if rate(date, period, basins, credits, listed, requirement).worst is some(before) {
-    (listed.has(before.at) and shutdowns.is_off(raised, listed, before.at))
-      or (rate(date, period, raised, credits, listed, requirement).worst is some(after)
-        and after.credit <= before.credit)
-  }
-
-  // A day that was wholly off stays so.
-  claim if rate(date, period, basins, credits, listed, requirement).worst is none {
-    rate(date, period, raised, credits, listed, requirement).worst is none
-  }
-
-  if rate(date, period, basins, credits, listed, requirement).worst is some(before) {
-    // The day's old worst moment is no better now.
-    moment = before.at
-    prove every at in 0..basins.size {
-      raised[at].outcome(credits, moment).credit() <= basins[at].outcome(credits, moment).credit()
-    } by {
-      basin.raised_earns_no_more(basins[at], raised[at], credits, moment)
-    }
-
-    prove worst.earned(raised, credits, moment) <= worst.earned(basins, credits, moment)
-  }
-}
-
 fn contact_minutes(basin: Basin, now: Moment) -> Number? {
   claim is_shown_time(result, basin, now)
 
@@ -238,4 +129,47 @@ fn contact_minutes(basin: Basin, now: Moment) -> Number? {
   } else {
     none
   }
+}
+
+// The rest of this file defines the terms that the claims use. It repeats some of the working code
+// on purpose, so that a slip in one doesn't change the other.
+
+// Whether a basin's part of the report has its own readings and rating at `moment`.
+spec fn BasinState.shows(self, basin: Basin, credits: CreditTable, moment: Moment) -> Bool {
+  @name == basin.name
+    and @statuses == basin.statuses(moment)
+    and @uses_backup == basin.uses_backup(moment)
+    and @outcome == basin.outcome(credits, moment)
+    and is_shown_time(@contact_minutes, basin, moment)
+}
+
+// There's a contact time whenever the flow and the level allow one, even during a gap.
+spec fn is_shown_time(shown: Number?, basin: Basin, moment: Moment) -> Bool {
+  statuses = basin.statuses(moment)
+  if statuses.level is :good(level)
+      and statuses.flow is :good(flow)
+      and flow > 0
+      and flow >= basin.tank.least_flow
+      and level <= basin.tank.depth {
+    shown is some(minutes) and basin.tank.is_contact_time(minutes, level, flow)
+  } else {
+    shown is none
+  }
+}
+
+// A day is short if any moment is, off if it's wholly off, and otherwise met.
+spec fn Verdict.is_of(
+  self,
+  basins: [Basin],
+  credits: CreditTable,
+  period: Period,
+  off: TimeSet,
+  required: RequiredCredit,
+) -> Bool {
+  (self is :short) == (any moment: Moment {
+    period.has(moment) and shortfalls.is_short(basins, credits, off, required, moment)
+  })
+    and (self is :off) == every moment: Moment {
+      if period.has(moment) { off.has(moment) }
+    }
 }
