@@ -1,4 +1,7 @@
 // What one basin earns at one moment.
+//
+// An analyzer is a sensor of residual. A basin has a usual analyzer, and may have a backup. The
+// sensor that's "in use" is the backup while that stands in, and otherwise the one in `sensors`.
 import ./contact { Tank }
 import ./credit_table { CreditTable }
 import ./measured { Measured }
@@ -32,7 +35,7 @@ pub fn Outcome.credit(self) -> Credit {
 
 // The reading is rounded here, since basins with different limits can share a sensor. An impossible
 // value, such as a historian's -9999, counts as a fault.
-fn Basin.status_of(self, sensor: Series, quantity: Quantity, now: Moment) -> Status<Number> {
+fn Basin.rounded_from(self, sensor: Series, quantity: Quantity, now: Moment) -> Status<Number> {
   match sensor.status(now) {
     :good(reading) => :good(
       measured.round(reading, quantity, @tank.depth, @tank.least_flow) else return :bad(:invalid)
@@ -41,12 +44,12 @@ fn Basin.status_of(self, sensor: Series, quantity: Quantity, now: Moment) -> Sta
   }
 }
 
-// The backup's reading, if it's in use: it has to be good while the usual sensor is missing or
+// The backup's reading, if it's in use: it has to be good while the usual analyzer is missing or
 // stale. Any other fault may mean that the residual is low, as `<0.05` does.
 fn Basin.backup_reading(self, now: Moment) -> Number? {
   backup = try @backup_residual
   if @sensors.residual.status(now) is not :bad(:missing | :stale) { return none }
-  if @status_of(backup, :residual, now) is :good(residual) { residual } else { none }
+  if @rounded_from(backup, :residual, now) is :good(residual) { residual } else { none }
 }
 
 pub fn Basin.uses_backup(self, now: Moment) -> Bool {
@@ -55,9 +58,9 @@ pub fn Basin.uses_backup(self, now: Moment) -> Bool {
   @backup_reading(now) is not none
 }
 
-// The usual residual sensor and its backup count as one, whose fault is the usual one's.
-fn Basin.status(self, quantity: Quantity, now: Moment) -> Status<Number> {
-  claim match @logged(quantity, now) {
+// The usual analyzer and its backup count as one, whose fault is the usual one's.
+fn Basin.rounded_in_use(self, quantity: Quantity, now: Moment) -> Status<Number> {
+  claim match @unrounded_in_use(quantity, now) {
     :good(reading) => match measured.round(reading, quantity, @tank.depth, @tank.least_flow) {
       some(value) => result == :good(value)
       none => result == :bad(:invalid)
@@ -66,18 +69,18 @@ fn Basin.status(self, quantity: Quantity, now: Moment) -> Status<Number> {
   }
 
   if quantity is :residual and @backup_reading(now) is some(residual) { return :good(residual) }
-  @status_of(@sensors.get(quantity), quantity, now)
+  @rounded_from(@sensors.get(quantity), quantity, now)
 }
 
-pub fn Basin.statuses(self, now: Moment) -> PerQuantity<Status<Number>> {
-  claim every quantity: Quantity { result.get(quantity) == @status(quantity, now) }
+pub fn Basin.all_rounded_in_use(self, now: Moment) -> PerQuantity<Status<Number>> {
+  claim every quantity: Quantity { result.get(quantity) == @rounded_in_use(quantity, now) }
 
   PerQuantity {
-    flow: @status(:flow, now),
-    level: @status(:level, now),
-    temperature: @status(:temperature, now),
-    ph: @status(:ph, now),
-    residual: @status(:residual, now),
+    flow: @rounded_in_use(:flow, now),
+    level: @rounded_in_use(:level, now),
+    temperature: @rounded_in_use(:temperature, now),
+    ph: @rounded_in_use(:ph, now),
+    residual: @rounded_in_use(:residual, now),
   }
 }
 
@@ -88,7 +91,7 @@ pub fn Basin.is_idle(self, now: Moment) -> Bool {
     == (@sensors.flow.status(now) is :good(flow)
       and (flow == 0 or (flow > 0 and measured.excess(flow, @tank.least_flow) < 0)))
 
-  @status(:flow, now) is :good(flow) and not @tank.has_flow(flow)
+  @rounded_in_use(:flow, now) is :good(flow) and not @tank.has_flow(flow)
 }
 
 pub fn Basin.outcome(self, credits: CreditTable, now: Moment) -> Outcome {
@@ -124,18 +127,18 @@ pub fn Basin.outcome(self, credits: CreditTable, now: Moment) -> Outcome {
 
   // The gap names just the sensors that are at fault, each with its own fault.
   claim every quantity: Quantity {
-    match @status(quantity, now) {
+    match @rounded_in_use(quantity, now) {
       :bad(fault) => result is :gap(:sensors(faults)) and faults.get(quantity) == fault
       :good(_) => if result is :gap(:sensors(faults)) { faults.get(quantity) is none }
     }
   }
 
   // With five good readings, it earns what the table gives for their CT, or the gap says why not.
-  claim if @status(:flow, now) is :good(flow)
-      and @status(:level, now) is :good(level)
-      and @status(:temperature, now) is :good(temperature)
-      and @status(:ph, now) is :good(ph)
-      and @status(:residual, now) is :good(residual) {
+  claim if @rounded_in_use(:flow, now) is :good(flow)
+      and @rounded_in_use(:level, now) is :good(level)
+      and @rounded_in_use(:temperature, now) is :good(temperature)
+      and @rounded_in_use(:ph, now) is :good(ph)
+      and @rounded_in_use(:residual, now) is :good(residual) {
     is_flowing = flow > 0 and flow >= @tank.least_flow
     match result {
       :rated(ct, credit) => is_flowing
@@ -150,7 +153,7 @@ pub fn Basin.outcome(self, credits: CreditTable, now: Moment) -> Outcome {
     }
   }
 
-  statuses = @statuses(now)
+  statuses = @all_rounded_in_use(now)
   PerQuantity {
     flow: :good(flow),
     level: :good(level),
@@ -181,7 +184,7 @@ pub fn Basin.next_change(self, now: Moment, limit: Moment) -> Moment {
   proved require now < limit
   claim now < result <= limit
   claim every later: Moment {
-    if now <= later < result { @statuses(later) == @statuses(now) }
+    if now <= later < result { @all_rounded_in_use(later) == @all_rounded_in_use(now) }
   }
 
   var change = @sensors.flow.next_change(now, limit)
@@ -195,7 +198,7 @@ pub fn Basin.next_change(self, now: Moment, limit: Moment) -> Moment {
 // The rest of this file defines the terms that the claims use. It repeats some of the code above on
 // purpose, so that a slip in one doesn't change the other.
 
-// Whether a residual sensor has a fresh, valid reading.
+// Whether an analyzer has a fresh, valid reading.
 spec fn has_residual(sensor: Series, now: Moment) -> Bool {
   sensor.status(now) is :good(reading) and 0 <= reading <= 100
 }
@@ -213,8 +216,8 @@ spec fn Basin.has_good_backup(self, now: Moment) -> Bool {
   @backup_residual is some(backup) and has_residual(backup, now)
 }
 
-// What was logged by the sensor that counts at this moment.
-spec fn Basin.logged(self, quantity: Quantity, now: Moment) -> Status<Measured> {
+// What was logged by the sensor that's in use at this moment.
+spec fn Basin.unrounded_in_use(self, quantity: Quantity, now: Moment) -> Status<Measured> {
   if quantity is :residual
       and is_missing_or_stale(@sensors.residual, now)
       and @backup_residual is some(backup)

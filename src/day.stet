@@ -31,8 +31,8 @@ pub data BasinGaps { name: Text, gaps: List<Gap> }
 
 pub data BasinState {
   name: Text,
-  statuses: PerQuantity<Status<Number>>,
-  uses_backup: Bool,  // whether the residual is the backup's
+  statuses: PerQuantity<Status<Number>>,  // rounded, and from the sensors in use
+  uses_backup: Bool,                      // whether the residual is the backup's
   contact_minutes: Number?,
   outcome: Outcome,
 }
@@ -110,7 +110,7 @@ fn judge(lowest: Worst?, required: RequiredCredit) -> Verdict {
 fn states_at(basins: [Basin], credits: CreditTable, now: Moment) -> List<BasinState> {
   basins.map(basin => BasinState {
     name: basin.name,
-    statuses: basin.statuses(now),
+    statuses: basin.all_rounded_in_use(now),
     uses_backup: basin.uses_backup(now),
     contact_minutes: contact_minutes(basin, now),
     outcome: basin.outcome(credits, now),
@@ -120,7 +120,7 @@ fn states_at(basins: [Basin], credits: CreditTable, now: Moment) -> List<BasinSt
 fn contact_minutes(basin: Basin, now: Moment) -> Number? {
   claim is_shown_time(result, basin, now)
 
-  statuses = basin.statuses(now)
+  statuses = basin.all_rounded_in_use(now)
   if statuses.level is :good(level)
       and statuses.flow is :good(flow)
       and basin.tank.has_flow(flow)
@@ -137,7 +137,7 @@ fn contact_minutes(basin: Basin, now: Moment) -> Number? {
 // Whether a basin's part of the report has its own readings and rating at `moment`.
 spec fn BasinState.shows(self, basin: Basin, credits: CreditTable, moment: Moment) -> Bool {
   @name == basin.name
-    and @statuses == basin.statuses(moment)
+    and @statuses == basin.all_rounded_in_use(moment)
     and @uses_backup == basin.uses_backup(moment)
     and @outcome == basin.outcome(credits, moment)
     and is_shown_time(@contact_minutes, basin, moment)
@@ -145,7 +145,7 @@ spec fn BasinState.shows(self, basin: Basin, credits: CreditTable, moment: Momen
 
 // There's a contact time whenever the flow and the level allow one, even during a gap.
 spec fn is_shown_time(shown: Number?, basin: Basin, moment: Moment) -> Bool {
-  statuses = basin.statuses(moment)
+  statuses = basin.all_rounded_in_use(moment)
   if statuses.level is :good(level)
       and statuses.flow is :good(flow)
       and flow > 0

@@ -22,11 +22,11 @@ test "readings from several files reach each basin that names their sensor" {
   expect logs.extent() == (utc("2027-01-05 08:00"), utc("2027-01-05 09:00"))
 
   basins = logs.into_basins(plant_file.parse(example))
-  expect basins.map(basin => basin.statuses(utc("2027-01-05 08:45")).flow)
+  expect basins.map(basin => basin.all_rounded_in_use(utc("2027-01-05 08:45")).flow)
     == [:good(600), :good(600)]
-  expect basins.map(basin => basin.statuses(utc("2027-01-05 08:45")).residual)
+  expect basins.map(basin => basin.all_rounded_in_use(utc("2027-01-05 08:45")).residual)
     == [:bad(:missing), :good(1.1)]
-  expect basins[1].statuses(utc("2027-01-05 12:30")).residual == :bad(:stale)
+  expect basins[1].all_rounded_in_use(utc("2027-01-05 12:30")).residual == :bad(:stale)
 }
 
 test "other sensors are ignored, and remembered" {
@@ -61,7 +61,7 @@ test "a reading in the hour that comes twice is a fault both times, until the ne
   ])
   basins = logs.into_basins(plant_file.parse(example))
   start = utc("2026-11-01 05:30")
-  expect [0h, 1h, 2h, 3h].map(later => basins[0].statuses(start + later).flow)
+  expect [0h, 1h, 2h, 3h].map(later => basins[0].all_rounded_in_use(start + later).flow)
     == [:good(5), :bad(:ambiguous), :bad(:ambiguous), :good(7)]
 }
 

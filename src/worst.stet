@@ -25,7 +25,9 @@ fn next_change(basins: [Basin], now: Moment, limit: Moment) -> Moment {
   claim now < result <= limit
   claim every basin in basins {
     every later: Moment {
-      if now <= later < result { basin.statuses(later) == basin.statuses(now) }
+      if now <= later < result {
+        basin.all_rounded_in_use(later) == basin.all_rounded_in_use(now)
+      }
     }
   }
 
@@ -37,7 +39,9 @@ fn next_change(basins: [Basin], now: Moment, limit: Moment) -> Moment {
 proof fn credit_holds(basins: [Basin], credits: CreditTable, now: Moment, next: Moment) {
   require every basin in basins {
     every later: Moment {
-      if now <= later < next { basin.statuses(later) == basin.statuses(now) }
+      if now <= later < next {
+        basin.all_rounded_in_use(later) == basin.all_rounded_in_use(now)
+      }
     }
   }
 

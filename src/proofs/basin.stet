@@ -3,8 +3,8 @@ part of basin
 
 spec fn Basin.without_backup(self) -> Basin { Basin { ..self, backup_residual: none } }
 
-// So a backup can't hide a low reading from the usual sensor.
-pub proof fn a_backup_changes_nothing_while_the_usual_sensor_is_good(
+// So a backup can't hide a low reading from the usual analyzer.
+pub proof fn a_backup_changes_nothing_while_the_usual_analyzer_is_good(
   basin: Basin,
   credits: CreditTable,
   now: Moment,
@@ -12,7 +12,7 @@ pub proof fn a_backup_changes_nothing_while_the_usual_sensor_is_good(
   require has_residual(basin.sensors.residual, now)
 
   claim not basin.uses_backup(now)
-  claim basin.statuses(now) == basin.without_backup().statuses(now)
+  claim basin.all_rounded_in_use(now) == basin.without_backup().all_rounded_in_use(now)
   claim basin.outcome(credits, now) == basin.without_backup().outcome(credits, now)
 }
 
@@ -32,8 +32,8 @@ pub proof fn a_backup_hides_nothing_that_was_logged(
   claim basin.outcome(credits, now) == basin.without_backup().outcome(credits, now)
 }
 
-// While the usual sensor is missing or stale, the basin is shown and rated just as if a good backup
-// were that sensor.
+// While the usual analyzer is missing or stale, the basin is shown and rated just as if a good
+// backup were that analyzer.
 pub proof fn a_good_backup_stands_in(
   basin: Basin,
   swapped: Basin,
@@ -49,7 +49,7 @@ pub proof fn a_good_backup_stands_in(
       backup_residual: none,
     })
 
-  claim basin.statuses(now) == swapped.statuses(now)
+  claim basin.all_rounded_in_use(now) == swapped.all_rounded_in_use(now)
   claim basin.outcome(credits, now) == swapped.outcome(credits, now)
 }
 
@@ -86,14 +86,14 @@ pub proof fn ct_holds_as_logged(
   require basin.outcome(credits, now) is :rated(rated_ct, _) and rated_ct == ct
   require basin.sensors.level.status(now) == :good(level)
   require basin.sensors.flow.status(now) == :good(flow)
-  require basin.logged(:residual, now) == :good(residual)
+  require basin.unrounded_in_use(:residual, now) == :good(residual)
 
   claim flow > 0 and measured.excess(level, basin.tank.depth) <= 0
   claim basin.tank.achieves_as_logged(ct, level, flow, residual)
 
-  if basin.status(:level, now) is :good(used_level)
-      and basin.status(:flow, now) is :good(used_flow)
-      and basin.status(:residual, now) is :good(used_residual) {
+  if basin.rounded_in_use(:level, now) is :good(used_level)
+      and basin.rounded_in_use(:flow, now) is :good(used_flow)
+      and basin.rounded_in_use(:residual, now) is :good(used_residual) {
     contact.rounding_adds_no_ct(
       basin.tank, used_level, used_flow, used_residual, level, flow, residual,
     )
