@@ -160,23 +160,29 @@ pub fn Basin.outcome(self, credits: CreditTable, now: Moment) -> Outcome {
     temperature: :good(temperature),
     ph: :good(ph),
     residual: :good(residual),
-  } = statuses else return :gap(:sensors(faults(statuses)))
+  } = statuses else return :gap(:sensors(statuses.map(status => status.fault())))
 
-  if not @tank.has_flow(flow) { return :gap(:no_flow) }
-  if level > @tank.depth { return :gap(:overfull) }
+  if @flow_or_level_gap(flow, level) is some(cause) { return :gap(cause) }
   ct = @tank.ct(level, flow, residual)
   credit = credits.credit(temperature, ph, ct) else return :gap(:outside_table)
   :rated(ct, credit)
 }
 
-fn faults(statuses: PerQuantity<Status<Number>>) -> PerQuantity<Fault?> {
-  PerQuantity {
-    flow: statuses.flow.fault(),
-    level: statuses.level.fault(),
-    temperature: statuses.temperature.fault(),
-    ph: statuses.ph.fault(),
-    residual: statuses.residual.fault(),
-  }
+// There's a contact time whenever the flow and the level allow one, even during a gap.
+pub fn Basin.contact_minutes(self, now: Moment) -> Number? {
+  claim @is_shown_time(result, now)
+
+  :good(flow) = @rounded_in_use(:flow, now) else return none
+  :good(level) = @rounded_in_use(:level, now) else return none
+  if @flow_or_level_gap(flow, level) is not none { return none }
+  @tank.contact_minutes(level, flow)
+}
+
+// Returns the reason, if this flow and level give no contact time.
+fn Basin.flow_or_level_gap(self, flow: Number, level: Number) -> Cause? {
+  if not @tank.has_flow(flow) { return :no_flow }
+  if level > @tank.depth { return :overfull }
+  none
 }
 
 // Returns the next moment at which the outcome may change, or `limit` if that comes first.
@@ -225,5 +231,19 @@ spec fn Basin.unrounded_in_use(self, quantity: Quantity, now: Moment) -> Status<
     backup.status(now)
   } else {
     @sensors.get(quantity).status(now)
+  }
+}
+
+// Whether `shown` is the contact time, or is none because the flow or the level doesn't allow one.
+pub spec fn Basin.is_shown_time(self, shown: Number?, moment: Moment) -> Bool {
+  statuses = @all_rounded_in_use(moment)
+  if statuses.level is :good(level)
+      and statuses.flow is :good(flow)
+      and flow > 0
+      and flow >= @tank.least_flow
+      and level <= @tank.depth {
+    shown is some(minutes) and @tank.is_contact_time(minutes, level, flow)
+  } else {
+    shown is none
   }
 }

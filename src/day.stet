@@ -112,23 +112,9 @@ fn states_at(basins: [Basin], credits: CreditTable, now: Moment) -> List<BasinSt
     name: basin.name,
     statuses: basin.all_rounded_in_use(now),
     uses_backup: basin.uses_backup(now),
-    contact_minutes: contact_minutes(basin, now),
+    contact_minutes: basin.contact_minutes(now),
     outcome: basin.outcome(credits, now),
   })
-}
-
-fn contact_minutes(basin: Basin, now: Moment) -> Number? {
-  claim is_shown_time(result, basin, now)
-
-  statuses = basin.all_rounded_in_use(now)
-  if statuses.level is :good(level)
-      and statuses.flow is :good(flow)
-      and basin.tank.has_flow(flow)
-      and level <= basin.tank.depth {
-    basin.tank.contact_minutes(level, flow)
-  } else {
-    none
-  }
 }
 
 // The rest of this file defines the terms that the claims use. It repeats some of the working code
@@ -140,21 +126,7 @@ spec fn BasinState.shows(self, basin: Basin, credits: CreditTable, moment: Momen
     and @statuses == basin.all_rounded_in_use(moment)
     and @uses_backup == basin.uses_backup(moment)
     and @outcome == basin.outcome(credits, moment)
-    and is_shown_time(@contact_minutes, basin, moment)
-}
-
-// There's a contact time whenever the flow and the level allow one, even during a gap.
-spec fn is_shown_time(shown: Number?, basin: Basin, moment: Moment) -> Bool {
-  statuses = basin.all_rounded_in_use(moment)
-  if statuses.level is :good(level)
-      and statuses.flow is :good(flow)
-      and flow > 0
-      and flow >= basin.tank.least_flow
-      and level <= basin.tank.depth {
-    shown is some(minutes) and basin.tank.is_contact_time(minutes, level, flow)
-  } else {
-    shown is none
-  }
+    and basin.is_shown_time(@contact_minutes, moment)
 }
 
 // A day is short if any moment is, off if it's wholly off, and otherwise met.
