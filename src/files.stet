@@ -20,13 +20,13 @@ pub fn read_plant(file: cli.File) -> Plant {
 
 pub fn read_table(file: cli.File) -> CreditTable {
   var draft = TableDraft()
-  each_row(file, :whole, table_file.new_rows(), row => draft.add_row(row))
+  each_row(file, each_line_of_whole, table_file.new_rows(), row => draft.add_row(row))
   name_in_failures(file, () => draft.finish())
 }
 
 pub fn read_shutdowns(file: cli.File, site: Plant) -> TimeSet {
   var listed = List<Period>()
-  each_row(file, :streamed, shutdown_file.new_rows(), row => {
+  each_row(file, each_line_of_stream, shutdown_file.new_rows(), row => {
     listed.push(shutdown_file.read_period(row, site.time_zone))
   })
 
@@ -36,27 +36,24 @@ pub fn read_shutdowns(file: cli.File, site: Plant) -> TimeSet {
 pub fn read_logs(files: [cli.File], site: Plant) -> Logs {
   var gathered = Logs()
   for file in files {
-    each_row(file, :streamed, logs.new_rows(), row => gathered.add_row(row, site))
+    each_row(file, each_line_of_stream, logs.new_rows(), row => gathered.add_row(row, site))
   }
 
   gathered
 }
 
-// A table is small enough to read whole, but a log may have millions of lines.
-type ReadMode = whole | streamed
-
-fn each_row(file: cli.File, mode: ReadMode, take rows: Rows, handle: fn(Rows) fails BadInput) {
+// `each_line` is one of the next two functions. A table is small enough to read whole, but a log
+// may have millions of lines.
+fn each_row(
+  file: cli.File,
+  each_line: fn(cli.File, fn([u8]) fails BadInput) fails BadInput | io.Error,
+  take rows: Rows,
+  handle: fn(Rows) fails BadInput,
+) {
   name_in_failures(file, () => {
-    each_line(file, mode, line => if rows.add_line(line) { handle(rows) })
+    each_line(file, line => if rows.add_line(line) { handle(rows) })
     rows.finish()
   })
-}
-
-fn each_line(file: cli.File, mode: ReadMode, handle: fn([u8]) fails BadInput) {
-  match mode {
-    :whole => each_line_of_whole(file, handle)
-    :streamed => each_line_of_stream(file, handle)
-  }
 }
 
 // The file's end is seen first, so one that's cut short gets its warning even if it's then refused.
