@@ -15,6 +15,7 @@ import re
 import subprocess
 import tempfile
 from collections import Counter, defaultdict, namedtuple
+from dataclasses import make_dataclass
 from datetime import datetime, timedelta, timezone
 from fractions import Fraction
 from itertools import groupby
@@ -54,6 +55,28 @@ PI = Fraction("3.14159265358979323846")
 ROUNDED_PI = Fraction("3.141592653")
 
 Rating = namedtuple("Rating", "readings minutes ct credit cause on_backup", defaults=[False])
+
+# The report's lines. They aren't tuples, so that two of different kinds are never equal.
+DayLine = make_dataclass("DayLine", ["date", "credit", "worst_at", "ending"])
+OffDayLine = make_dataclass("OffDayLine", ["date", "ending"])
+BasinLine = make_dataclass("BasinLine", ["basin", *LABELS, "minutes", "ct", "credit"])
+GapLine = make_dataclass("GapLine", ["basin", "start", "until", "length", "cause"])
+StretchLine = make_dataclass("StretchLine", ["state", "start", "until", "length", "lowest"])
+LastLine = make_dataclass("LastLine", ["required", "ending"])
+OnBackup = make_dataclass("OnBackup", ["reading"])  # a cell that's marked "(backup)"
+
+# Each outage is what the usual analyzer logs as it's taken out. An odd reading is a gap, which is
+# usually the day's worst moment, so some plants only log blanks, to have the backup's reading shown.
+ANY_OUTAGES = [[], [""], ["Bad"], ["-9999"], ["1", "2"]]
+BLANK_OUTAGES = [[""]]
+
+# A plant with `operation` may have shutdowns and a requirement, and one with `outages` may have
+# backups. Its position in this list is its seed.
+PlantKind = namedtuple("PlantKind", "operation outages")
+PLANTS = (200 * [PlantKind(operation=False, outages=None)]
+          + 200 * [PlantKind(operation=True, outages=None)]
+          + 200 * [PlantKind(operation=True, outages=ANY_OUTAGES)]
+          + 150 * [PlantKind(operation=True, outages=BLANK_OUTAGES)])
 
 
 class Calendar:
@@ -207,7 +230,7 @@ def rate_steps(plant, basin, table, logs, steps):
 def basin_cells(rating):
     worked_out = ["-" if number is None else round_down(number, Fraction(1, 100))
                   for number in (rating.minutes, rating.ct)]
-    readings = [(rating.readings[quantity], "backup") if quantity == "residual" and rating.on_backup
+    readings = [OnBackup(rating.readings[quantity]) if quantity == "residual" and rating.on_backup
                 else rating.readings[quantity] for quantity in LABELS]
     return *readings, *worked_out, rating.credit
 
@@ -244,21 +267,21 @@ def expected_day(calendar, plant, table, logs, stops, date):
     def gap_cause(rating, step):
         return None if rating.cause == "no flow" and step in off else rating.cause
 
-    gaps = [("gap", name, *times(run), cause) for name, each in rated.items()
+    gaps = [GapLine(name, *times(run), cause) for name, each in rated.items()
             for cause, run in runs(steps, lambda step: gap_cause(each[step], step))]
-    stretches = [(state, *times(run), "-" if state == "off" else min(totals[step] for step in run))
+    stretches = [StretchLine(state, *times(run), "-" if state == "off" else min(totals[step] for step in run))
                  for state, run in runs(steps, lambda step: "off" if step in off else step in short and "short")]
     ending = {0: "no gaps", 1: "1 gap"}.get(len(gaps), f"{len(gaps)} gaps")
     if not totals:
-        return [("off day", date, ending), *gaps, *stretches], verdict, short
+        return [OffDayLine(date, ending), *gaps, *stretches], verdict, short
 
     if off:
         ending += f", off for {length(len(off))}"
     if required:
         ending += f", short for {length(len(short))}" if short else ", met"
     total, worst = min((total, step) for step, total in totals.items())
-    basins = [("basin", name, *basin_cells(each[worst])) for name, each in rated.items()]
-    return [("day", date, total, clock(worst), ending), *basins, *gaps, *stretches], verdict, short
+    basins = [BasinLine(name, *basin_cells(each[worst])) for name, each in rated.items()]
+    return [DayLine(date, total, clock(worst), ending), *basins, *gaps, *stretches], verdict, short
 
 
 def expected_report(calendar, plant, table, written, dates, stops):
@@ -279,13 +302,13 @@ def expected_report(calendar, plant, table, written, dates, stops):
         if short:
             longest = max(len(run) for _, run in runs(ALL_STEPS, lambda step: step in short))
             ending += f"; short for {length(len(short))} in all, {length(longest)} at longest"
-        lines.append(("required", Fraction(str(plant["required_credit"])), ending))
+        lines.append(LastLine(Fraction(str(plant["required_credit"])), ending))
     return (1 if short else 0), lines
 
 
 def read_cell(cell):
     if cell.endswith(" (backup)"):
-        return Fraction(cell.removesuffix(" (backup)")), "backup"
+        return OnBackup(Fraction(cell.removesuffix(" (backup)")))
     return Fraction(cell) if cell[-1].isdigit() else cell
 
 
@@ -294,19 +317,19 @@ def read_report(text):
     for line in text.splitlines():
         cells = re.split(r"\s{2,}", line.strip())
         if headline := re.fullmatch(r"(\S+)  credit (\S+), worst at (\S+ \S+), (.*)", line):
-            lines.append(("day", headline[1], Fraction(headline[2]), headline[3], headline[4]))
+            lines.append(DayLine(headline[1], Fraction(headline[2]), headline[3], headline[4]))
         elif headline := re.fullmatch(r"(\S+)  off all day, (.*)", line):
-            lines.append(("off day", headline[1], headline[2]))
+            lines.append(OffDayLine(headline[1], headline[2]))
         elif tally := re.fullmatch(r"required (\S+): (.*)", line):
-            lines.append(("required", Fraction(tally[1]), tally[2]))
+            lines.append(LastLine(Fraction(tally[1]), tally[2]))
         elif cells[0] in ("", "basin", "gap in", "plant"):
             continue
         elif cells[0] in ("off", "short"):
-            lines.append((*cells[:-1], read_cell(cells[-1])))
+            lines.append(StretchLine(*cells[:-1], read_cell(cells[-1])))
         elif len(cells) == 9:
-            lines.append(("basin", cells[0], *map(read_cell, cells[1:])))
+            lines.append(BasinLine(cells[0], *map(read_cell, cells[1:])))
         else:
-            lines.append(("gap", *cells))
+            lines.append(GapLine(*cells))
     return lines
 
 
@@ -414,37 +437,46 @@ def run_program(rng, calendar, plant, table, logs, dates, stops):
     return ran.returncode, read_report(ran.stdout)
 
 
-def check(seed):
-    """Compares one random case, and counts the kinds of line that it had."""
-    seen = Counter()
+def coverage(plant, lines):
+    """Counts each thing that the reports should often show."""
+    days, off_days, basins, gaps, stretches = (
+        [line for line in lines if isinstance(line, kind)]
+        for kind in (DayLine, OffDayLine, BasinLine, GapLine, StretchLine))
+    earning = [line for line in basins if line.credit > 0]
+    short = [line for line in stretches if line.state == "short"]
+    round_basins = {basin["name"] for basin in plant["basins"] if "diameter_m" in basin}
+    backed_up = {basin["name"] for basin in plant["basins"] if "backup_residual" in basin}
+    causes = ["missing", "stale", "invalid", "conflicting", "ambiguous", "no flow",
+              "above the basin's depth", "outside the table"]
+    return {
+        "days with credit": sum(day.credit > 0 for day in days),
+        "days met though partly off": sum("off for" in day.ending and day.ending.endswith("met")
+                                          for day in days),
+        "days wholly off": len(off_days),
+        "round basins with credit": sum(line.basin in round_basins for line in earning),
+        "backups with credit": sum(isinstance(line.residual, OnBackup) for line in earning),
+        "flows just below the least": sum(line.flow == Fraction("599.999999") for line in basins),
+        "residual gaps despite a backup": sum(gap.basin in backed_up and "residual" in gap.cause
+                                              for gap in gaps),
+        "off stretches": sum(line.state == "off" for line in stretches),
+        "short stretches": len(short),
+        "short stretches until midnight": sum(line.until == "end of day" for line in short),
+        **{f"gaps that say '{cause}'": sum(cause in gap.cause for gap in gaps) for cause in causes},
+        **{f"plants in {each.time_zone}": int(plant["time_zone"] == each.time_zone) for each in CALENDARS},
+    }
+
+
+def check(seed, kind):
+    """Compares one random plant's report with the model's, and returns its coverage."""
     rng = random.Random(seed)
     case = random_case(rng)
     calendar, plant, _, logs, _ = case
-    stops = add_operation(rng, calendar, plant, logs) if seed >= 200 else None
-    if seed >= 400:
-        # An odd reading is a gap, which is usually the day's worst moment. So the last plants start
-        # each outage with a blank, to have the backup's reading shown.
-        add_backups(rng, plant, logs, [[], [""], ["Bad"], ["-9999"], ["1", "2"]] if seed < 600 else [[""]])
+    stops = add_operation(rng, calendar, plant, logs) if kind.operation else None
+    if kind.outages:
+        add_backups(rng, plant, logs, kind.outages)
     (exit_code, expected), actual = expected_report(*case, stops), run_program(rng, *case, stops)
     assert actual == (exit_code, expected), f"seed {seed}: expected {exit_code, expected}, but got {actual}"
-    seen["days with credit"] += sum(line[0] == "day" and line[2] > 0 for line in expected)
-    round_basins = {basin["name"] for basin in plant["basins"] if "diameter_m" in basin}
-    seen["round basins with credit"] += sum(line[0] == "basin" and line[1] in round_basins and line[-1] > 0
-                                            for line in expected)
-    seen["flows just below the least"] += sum(
-        line[0] == "basin" and line[2] == Fraction("599.999999") for line in expected)
-    seen["backups with credit"] += sum(line[0] == "basin" and isinstance(line[6], tuple) and line[-1] > 0
-                                       for line in expected)
-    backed_up = {basin["name"] for basin in plant["basins"] if "backup_residual" in basin}
-    seen["residual gaps despite a backup"] += sum(line[0] == "gap" and line[1] in backed_up and "residual" in line[-1]
-                                           for line in expected)
-    seen[calendar.time_zone] += 1
-    seen.update(line[0] for line in expected if line[0] in ("off day", "off", "short"))
-    seen["days met though partly off"] += sum(
-        line[0] == "day" and "off for" in line[-1] and line[-1].endswith("met") for line in expected)
-    seen["short until midnight"] += sum(line[0] == "short" and line[2] == "end of day" for line in expected)
-    seen.update(word for line in expected if line[0] == "gap" for word in re.findall(r"\w+", line[-1]))
-    return seen
+    return coverage(plant, expected)
 
 
 def enter_own_folder():
@@ -452,13 +484,11 @@ def enter_own_folder():
 
 
 CALENDARS = [Calendar(clock_change) for clock_change in CLOCK_CHANGES]
+seen = Counter()
 with multiprocessing.get_context("fork").Pool(4, enter_own_folder) as pool:
-    seen = sum(pool.imap(check, range(750)), Counter())
+    for counts in pool.starmap(check, enumerate(PLANTS), chunksize=1):
+        seen.update(counts)  # Unlike +, this keeps a count of 0.
 
 # The cases would show little if every day earned nothing, or if a kind of gap never came up.
-for kind in ["days with credit", "round basins with credit", "missing", "stale", "invalid", "conflicting",
-             "ambiguous", "no", "depth", "table", "flows just below the least", "off day", "off",
-             "short", "days met though partly off", "short until midnight", "backups with credit",
-             "residual gaps despite a backup",
-             *(each.time_zone for each in CALENDARS)]:
-    assert seen[kind] >= 20, f"only {seen[kind]} of {kind}"
+for what, count in seen.items():
+    assert count >= 20, f"only {count} {what}"
