@@ -39,9 +39,6 @@ None.
 ### Lines of CSV
 - A CSV file with an extra column is refused, since that column could be a reason to give less credit.
 - A row is one line, so a quote that isn't closed on its own line is refused.
-- Spaces aren't dropped from a header, or from outside a cell's quotes, and only an ordinary one can
-  come between a date and its time. Such a file is refused.
-- A zero-width character, such as U+200B, isn't white space in Unicode, so it's part of a name.
 - A bad line in a log or the shutdowns stops the run before anything is reported, even if it's outside
   the reported days. A line is bad if it's malformed, or if its time can't be read, was skipped by a
   clock change, is outside the years 1 to 9998 or has an offset outside -12:00 to +14:00, as the span
@@ -78,4 +75,3 @@ None.
   Each part counts as one gap, for each basin that it affects.
 - If a gap has several causes, it gets the first of these: every sensor that's at fault, no flow, a
   level above the depth, and a temperature or pH outside the table.
-- A report that couldn't be written gives exit code 3 or 141, even if a day was short.

@@ -2,7 +2,7 @@
 # Runs the built program, $PROGRAM, on the example, a missing file, a full disk and a named pipe.
 set -eu
 
-cp "$(dirname "$0")"/../example/* .
+cp "$(dirname "$0")"/../example/*.* .
 
 "$PROGRAM" --plant plant.json --table table.csv hydraulics.csv analyzers.csv > out
 diff report.txt out
