@@ -285,5 +285,6 @@ without a least flow, a backup, shutdowns and a requirement, times with and with
 six kinds of clock change. test/year.py runs it on a year of readings, with and without shutdowns, a
 requirement and a backup.
 
+## Speed and memory
 A year of one-minute readings from 15 sensors (7.9 million lines) takes about 200 MB, and about 20
 seconds if no two sensors share a timestamp. It takes up to twice as long if every day is short.
